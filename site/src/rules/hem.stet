@@ -3,6 +3,7 @@
 // Places are in sky units, which don't depend on the window. x runs right from the middle of the
 // view, and y runs up from the horizon.
 import json { Json }
+import vectors { Vec2, vec2 }
 
 // The distance from the horizon to the top of the view.
 pub const sky_height = 10_000
@@ -32,6 +33,8 @@ pub fn Point.near(x: F64, y: F64) -> Point {
   }
 }
 
+pub fn Point.place(self) -> Vec2<F64> { vec2(F64(@x), F64(@y)) }
+
 pub fn Point.squared_distance(self, other: Point) -> Int {
   (@x - other.x) * (@x - other.x) + (@y - other.y) * (@y - other.y)
 }
@@ -41,6 +44,27 @@ pub fn Point.distance(self, other: Point) -> F64 { F64(@squared_distance(other))
 pub data Hem { points: List<Point> } where fewest_points <= points.size <= most_points
 pub Hem is Json
 pub Hem is Ordered
+
+// The position, among the hem's points, of the one that's nearest to `target`.
+pub fn Hem.nearest_position(self, target: Point) -> Size {
+  claim result < @points.size
+  claim every point in @points {
+    @points[result].squared_distance(target) <= point.squared_distance(target)
+  }
+
+  var nearest = 0
+  for i, point in @points {
+    if point.squared_distance(target) < @points[nearest].squared_distance(target) { nearest = i }
+  }
+
+  nearest
+}
+
+// The place at a position that may lie between two of the hem's points.
+pub fn Hem.place_at(self, position: F64) -> Vec2<F64> {
+  before = position.to_int_clamped(0, @points.size - 2)
+  @points[before].place().mix(@points[before + 1].place(), position - F64(before))
+}
 
 // A sweep of the pointer, as evenly spaced points, however fast or slowly it moved.
 pub type Stroke { points: List<Point> } where 1 <= points.size <= most_points

@@ -1,0 +1,66 @@
+// One curtain: the line that was drawn, and the gusts that are passing along it.
+//
+// The wind never changes the hem. Its shape at any moment is worked out afresh from the hem and the
+// gusts, so nothing can drift, and it's back on its line when the last gust has gone.
+import vectors { Vec2 }
+import ./gust { Flick, Gust, Sway, lifetime }
+import ./hem { Hem }
+
+// However many gusts pile up, they move no point further than this.
+const widest_sway = 3000.0
+
+pub data Curtain { hem: Hem, gusts: List<Gust> = [] }
+
+// A point of the hem, where it hangs at this moment.
+pub data Bead { place: Vec2<F64>, excitement: F64 }
+
+pub fn Curtain.is_calm(self) -> Bool { @gusts.is_empty() }
+
+pub fn Curtain.catch_wind(edit self, flick: Flick) {
+  claim @hem == old @hem
+  claim @gusts == old @gusts + [Gust.of(flick, @hem)]
+
+  @gusts.push(Gust.of(flick, @hem))
+}
+
+// Whether every gust will have died away within this many milliseconds.
+pub spec fn Curtain.settles_within(self, time: Int) -> Bool {
+  every gust in @gusts { gust.age + time >= lifetime }
+}
+
+pub fn Curtain.after(self, elapsed: Size) -> Curtain {
+  claim result.hem == @hem
+  claim result.is_calm() == @settles_within(elapsed)
+
+  // So the time can pass in steps of any size, and the curtain is calm once they add up.
+  claim every time: Int {
+    if @settles_within(time) { result.settles_within(time - elapsed) }
+  }
+
+  var gusts = List<Gust>()
+  for gust in @gusts {
+    if gust.age + elapsed < lifetime { gusts.push(Gust { ..gust, age: gust.age + elapsed }) }
+  }
+
+  Curtain { hem: @hem, gusts }
+}
+
+pub fn Curtain.beads(self) -> List<Bead> {
+  // A calm curtain hangs exactly on its drawn line.
+  claim if @is_calm() {
+    identical(result, @hem.points.map(point => Bead { place: point.place(), excitement: 0.0 }))
+  }
+
+  if @is_calm() {
+    return @hem.points.map(point => Bead { place: point.place(), excitement: 0.0 })
+  }
+
+  var sways = List.filled(@hem.points.size, Sway {})
+  for gust in @gusts { gust.stir(@hem, edit sways) }
+  List.filled_by(sways.size, i => swayed(@hem.points[i].place(), sways[i]))
+}
+
+fn swayed(rest: Vec2<F64>, sway: Sway) -> Bead {
+  give = widest_sway / widest_sway.hypot(sway.shift.length())
+  Bead { place: rest + sway.shift * give, excitement: min(sway.excitement, 1.0) }
+}

@@ -1,0 +1,83 @@
+// All the curtains that are hanging, and which of them a gust reaches.
+import ./curtain { Curtain }
+import ./gust { Flick, Gust }
+import ./hem { Hem, Point }
+
+pub data Sky { curtains: List<Curtain> = [] }
+
+pub fn Sky.hems(self) -> List<Hem> { @curtains.map(curtain => curtain.hem) }
+
+pub fn Sky.is_calm(self) -> Bool { @curtains.all(curtain => curtain.is_calm()) }
+
+// The position of the curtain whose drawn line comes nearest to `target`.
+pub fn Sky.nearest(self, target: Point) -> Size? {
+  claim (result is none) == @curtains.is_empty()
+  claim if result is some(found) { found < @curtains.size and @is_nearest(found, target) }
+
+  // A tie goes by the hems' own points, so that it doesn't matter which was drawn first.
+  claim if result is some(found) {
+    every other in @curtains {
+      rank(@curtains[found].hem, target) <= rank(other.hem, target)
+    }
+  }
+
+  if @curtains.is_empty() { return none }
+  var found = 0
+  for i, curtain in @curtains {
+    if rank(curtain.hem, target) < rank(@curtains[found].hem, target) { found = i }
+  }
+
+  found
+}
+
+fn rank(hem: Hem, target: Point) -> (Int, Hem) {
+  (hem.points[hem.nearest_position(target)].squared_distance(target), hem)
+}
+
+// Whether this curtain has a point that no point of any curtain is nearer than.
+spec fn Sky.is_nearest(self, position: Int, target: Point) -> Bool {
+  any closest in @curtains[position].hem.points {
+    every other in @curtains {
+      every point in other.hem.points {
+        closest.squared_distance(target) <= point.squared_distance(target)
+      }
+    }
+  }
+}
+
+pub fn Sky.blow(edit self, flick: Flick) {
+  // The nearest curtain gets one more gust, and every other is left exactly as it was.
+  claim @curtains.size == old @curtains.size
+  claim @curtains.is_empty() or any hit in 0..@curtains.size {
+    (old self).is_nearest(hit, flick.at)
+      and @curtains[hit].gusts == old @curtains[hit].gusts + [Gust.of(flick, @curtains[hit].hem)]
+      and every i in 0..@curtains.size { i == hit or identical(@curtains[i], old @curtains[i]) }
+  }
+
+  // No wind ever changes what the watcher drew.
+  claim every i in 0..@curtains.size { @curtains[i].hem == old @curtains[i].hem }
+
+  hit = @nearest(flick.at) else return
+  @curtains[hit].catch_wind(flick)
+}
+
+// Each curtain ages by itself, so a gust never spreads from one to another.
+pub fn Sky.advance(edit self, elapsed: Size) {
+  claim @curtains == (old @curtains).map(curtain => curtain.after(elapsed))
+
+  @curtains = @curtains.map(curtain => curtain.after(elapsed))
+}
+
+// Makes these the sky's hems. A curtain that was hanging already keeps its gusts.
+pub fn Sky.hang(edit self, hems: [Hem]) {
+  claim @hems() == hems
+  claim every curtain in @curtains { curtain.is_calm() or (old @curtains).has(curtain) }
+
+  var spare = replace(edit @curtains, [])
+  for hem in hems {
+    match spare.find_where(curtain => curtain.hem == hem) {
+      some(i) => @curtains.push(spare.remove(i))
+      none => @curtains.push(Curtain { hem })
+    }
+  }
+}

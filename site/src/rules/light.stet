@@ -1,0 +1,85 @@
+// How the light of many rays adds up.
+//
+// Light is counted in whole numbers, since a sum of floats depends on the order of its terms. It's
+// gathered on a grid whose columns run along the rays, with row 0 at the horizon.
+import ./gas { Gas, last_level }
+
+// A ray of `full_strength` gives this much light where its gas glows most.
+pub const unit = 1 << 18
+pub const full_strength = 256
+
+// A cell holds no more than this, which is thousands of times what looks white.
+pub const brightest = 1 << 30
+
+// A ray's levels are counted in these fractions, so that it can begin between two rows.
+pub const level_parts = 1 << 16
+
+pub type Line = Int where 0 <= it <= 1 << 16
+pub type Parts = Int where 0 <= it <= 1 << 30
+
+pub data Grid { columns: Line, rows: Line }
+
+// One gas's glow in part of one column. It's at `first_level` of the gas's profile in `first_row`,
+// and climbs the profile by `pace` with each row.
+pub data Ray {
+  gas: Gas,
+  column: Line,
+  first_row: Line,
+  end_row: Line,
+  first_level: Parts,
+  pace: Parts,
+  strength: u16,
+}
+
+// The light in each row of each column.
+pub type Plane = List<List<u32>>
+
+fn Ray.glow(self, profile: [u16; 1024], row: Line) -> u32 {
+  require row >= @first_row
+
+  level = (@first_level + (row - @first_row) * @pace) / level_parts
+  u32(@strength) * profile[min(level, last_level)]
+}
+
+// What this ray adds to one cell of a gas's plane.
+pub spec fn Ray.light_in(self, gas: Gas, column: Line, row: Line) -> Int {
+  claim result >= 0
+
+  is_lit = @gas == gas and @column == column and @first_row <= row < @end_row
+  if is_lit { Int(@glow(gas.profile(), row)) } else { 0 }
+}
+
+pub spec fn total_light(rays: [Ray], gas: Gas, column: Line, row: Line) -> Int {
+  min(rays.sum(ray => ray.light_in(gas, column, row)), brightest)
+}
+
+pub fn gather(rays: [Ray], gas: Gas, grid: Grid) -> Plane {
+  claim result.size == grid.columns
+  claim every column in 0..grid.columns {
+    result[column].size == grid.rows
+      and every row in 0..grid.rows { result[column][row] == total_light(rays, gas, column, row) }
+  }
+
+  var plane = List.filled(grid.columns, List.filled(grid.rows, u32(0)))
+  for ray in rays {
+    if ray.gas == gas and ray.column < grid.columns { ray.shine(edit plane[ray.column]) }
+  }
+
+  plane
+}
+
+fn Ray.shine(self, edit cells: [u32]) {
+  profile = @gas.profile()
+  for row in @first_row..min(@end_row, cells.size) {
+    cells[row] = u32(min(Int(cells[row]) + @glow(profile, row), brightest))
+  }
+}
+
+pub proof fn order_never_matters(rays: [Ray], shuffled: [Ray], gas: Gas, grid: Grid) {
+  require is_permutation(rays, shuffled)
+  claim gather(rays, gas, grid) == gather(shuffled, gas, grid)
+}
+
+pub proof fn more_rays_never_dim(rays: [Ray], more: [Ray], gas: Gas, column: Line, row: Line) {
+  claim total_light(rays + more, gas, column, row) >= total_light(rays, gas, column, row)
+}

@@ -1,0 +1,68 @@
+import ../rules/hem { Hem, Point }
+import ../rules/light { Plane, gather }
+import ../rules/samples { hem_through, level_hem }
+
+// A cell of this lens's grid is just under 59 sky units each way.
+const small = Lens { width: 800, height: 500 }
+
+fn light_of(hems: [Hem], gas: Gas) -> Plane {
+  gather(hems.flat_map(hem => rays_of(Curtain { hem }, small, 0.0)), gas, small.grid())
+}
+
+fn column_through(plane: Plane, x: Int, y: Int) -> List<u32> {
+  plane[small.column_of(Point { x, y }.place()).to_int_clamped()]
+}
+
+fn peak_elevation(cells: [u32]) -> F64 {
+  F64(cells.find(cells.max() else 0) else 0) * small.units_per_cell()
+}
+
+fn lit_rows(cells: [u32]) -> Int { cells.count(cell => cell > 0) }
+
+fn brightest_cell(plane: Plane) -> u32 { plane.filter_map(cells => cells.max()).max() else 0 }
+
+test "green is brightest at the drawn line, red is far above it, and it's dark below" {
+  green = column_through(light_of([level_hem(3000)], :green_oxygen), 1000, 3000)
+  red = column_through(light_of([level_hem(3000)], :red_oxygen), 1000, 3000)
+  expect 2950.0 < peak_elevation(green) < 3200.0
+  expect peak_elevation(red) > 4800.0
+  expect green[..48].all(cell => cell == 0) and red[..48].all(cell => cell == 0)
+}
+
+test "a calm curtain has no pink fringe" {
+  expect brightest_cell(light_of([level_hem(3000)], :nitrogen)) == 0
+}
+
+test "a curtain that's lower in the sky is further off, so its rays are shorter" {
+  near = column_through(light_of([level_hem(4000)], :green_oxygen), 0, 4000)
+  far = column_through(light_of([level_hem(500)], :green_oxygen), 0, 500)
+  expect lit_rows(near) > 2 * lit_rows(far)
+}
+
+test "rays lean in toward the zenith" {
+  foot = small.column_of(Point { x: 6000, y: 0 }.place())
+  expect small.column_of(Point { x: 4500, y: 7000 }.place()).is_near(foot, 1e-9)
+}
+
+test "a fold that turns edge-on is far brighter than any part that's face-on" {
+  fold = hem_through([(-4500, 3000), (0, 3000), (0, 3600), (4500, 3600)])
+  plane = light_of([fold], :green_oxygen)
+  edge_on = column_through(plane, 0, 3300).max() else 0
+  expect edge_on > 2 * brightest_cell(light_of([level_hem(3000)], :green_oxygen))
+}
+
+test "two curtains give exactly the sum of their light" {
+  gas = each(Gas.green_oxygen, Gas.red_oxygen)
+  (one, other) = (level_hem(3000), hem_through([(-3000, 2000), (3000, 4000)]))
+  (first, second, both) =
+    (light_of([one], gas), light_of([other], gas), light_of([one, other], gas))
+  for column, cells in both {
+    for row, cell in cells { expect cell == first[column][row] + second[column][row] }
+  }
+}
+
+test "the lens maps the picture's corners and horizon to the sky, and back" {
+  expect small.point_at(0.5, 0.68) == Point { x: 0, y: 0 }
+  expect small.point_at(1.0, 0.0) == Point { x: 11_765, y: 10_000 }
+  expect (small.pixel_of(small.place_of(123.0, 45.0)) - Vec2 { x: 123.0, y: 45.0 }).length() < 1e-9
+}

@@ -20,6 +20,15 @@ pub type Side = Int where 16 <= it <= 8192
 // The size of the picture, in pixels.
 pub data Lens { width: Side, height: Side }
 
+// A lens with the shape of a box on the screen, and as sharp as `most_pixels` allows.
+pub fn Lens.fitting(width: F64, height: F64, most_pixels: F64) -> Lens {
+  scale = min((most_pixels / max(width * height, 1.0)).sqrt(), 1.0)
+  Lens {
+    width: (width * scale).round().to_int_clamped(16, 8192),
+    height: (height * scale).round().to_int_clamped(16, 8192),
+  }
+}
+
 // The first row of the lake, counting from the top.
 pub fn Lens.horizon(self) -> Size {
   (F64(@height) * sky_share).round().to_int_clamped(1, @height)

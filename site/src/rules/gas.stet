@@ -2,10 +2,13 @@
 
 // Heights are multiples of the hem's altitude, which is about 100 km. Oxygen glows green low down
 // and red high up, and a strong gust lights a thin pink fringe of nitrogen along the hem.
-pub table Gas  | bottom: F64 | top: F64 {
-  nitrogen     | 0.94        | 1.2
-  green_oxygen | 0.97        | 2.3
-  red_oxygen   | 1.15        | 3.4
+//
+// `drift` is how far, in sky units, an atom wanders before it shines. Red oxygen takes minutes to,
+// which is why the red is a blur and the green has sharp rays.
+pub table Gas  | bottom: F64 | top: F64 | drift: F64 {
+  nitrogen     | 0.92        | 1.14     | 60.0
+  green_oxygen | 0.97        | 2.4      | 38.0
+  red_oxygen   | 1.3         | 3.1      | 230.0
 }
 
 pub const last_level = 1023

@@ -7,7 +7,7 @@ import ./hem { Hem, Point, sky_height }
 pub const lifetime = 7000
 
 // A curl lies flat at the hem's altitude, so from the ground it looks this much shallower.
-const foreshortening = 0.42
+const foreshortening = 0.55
 
 pub type Strength = Int where 1 <= it <= 100
 
@@ -50,12 +50,12 @@ fn Gust.curl(self, hem: Hem, rank: Int) -> Curl {
   // A hem that's low in the sky is far away, so its curls look smaller and slower.
   nearness = 0.45 + F64(hem.points[@start].y) / F64(sky_height)
   room = F64(if @heading == :onward { hem.points.size - 1 - @start } else { @start })
-  reach = min((70.0 + 110.0 * force) * nearness, room) * (1.0 - 0.34 * F64(rank))
+  reach = min((110.0 + 150.0 * force) * nearness, room) * (1.0 - 0.34 * F64(rank))
   sign = if @heading == :onward { 1.0 } else { -1.0 }
 
   Curl {
     center: F64(@start) + sign * reach * progress * (2.0 - progress),
-    radius: (12.0 + 9.0 * force) * nearness * (1.0 - 0.2 * F64(rank)),
+    radius: (17.0 + 15.0 * force) * nearness * (1.0 - 0.2 * F64(rank)),
     twist: sign * (2.2 + 1.7 * force) * (1.0 - 0.15 * F64(rank)) * swell(progress),
   }
 }

@@ -31,8 +31,22 @@ pub data Ray {
   strength: u16,
 }
 
+// The rays of one curtain.
+pub type Sheet = List<Ray>
+
 // The light in each row of each column.
 pub type Plane = List<List<u32>>
+
+// All the light in the sky, by the gas that gives it.
+pub data Light { nitrogen: Plane, green: Plane, red: Plane }
+
+pub fn Light.of(sheets: [Sheet], grid: Grid) -> Light {
+  Light {
+    nitrogen: gather(sheets, :nitrogen, grid),
+    green: gather(sheets, :green_oxygen, grid),
+    red: gather(sheets, :red_oxygen, grid),
+  }
+}
 
 fn Ray.glow(self, profile: [u16; 1024], row: Line) -> u32 {
   require row >= @first_row
@@ -49,20 +63,30 @@ pub spec fn Ray.light_in(self, gas: Gas, column: Line, row: Line) -> Int {
   if is_lit { Int(@glow(gas.profile(), row)) } else { 0 }
 }
 
-pub spec fn total_light(rays: [Ray], gas: Gas, column: Line, row: Line) -> Int {
-  min(rays.sum(ray => ray.light_in(gas, column, row)), brightest)
+pub spec fn total_light(sheets: [Sheet], gas: Gas, column: Line, row: Line) -> Int {
+  min(sheets.sum(sheet => sheet.sum(ray => ray.light_in(gas, column, row))), brightest)
 }
 
-pub fn gather(rays: [Ray], gas: Gas, grid: Grid) -> Plane {
-  claim result.size == grid.columns
-  claim every column in 0..grid.columns {
-    result[column].size == grid.rows
-      and every row in 0..grid.rows { result[column][row] == total_light(rays, gas, column, row) }
+// Whether each cell of the plane has the sum of the light that these sheets put there.
+spec fn is_sum_of(plane: Plane, sheets: [Sheet], gas: Gas, grid: Grid) -> Bool {
+  plane.size == grid.columns and every column in 0..grid.columns {
+    plane[column].size == grid.rows
+      and every row in 0..grid.rows { plane[column][row] == total_light(sheets, gas, column, row) }
   }
+}
+
+pub fn gather(sheets: [Sheet], gas: Gas, grid: Grid) -> Plane {
+  claim is_sum_of(result, sheets, gas, grid)
 
   var plane = List.filled(grid.columns, List.filled(grid.rows, u32(0)))
-  for ray in rays {
-    if ray.gas == gas and ray.column < grid.columns { ray.shine(edit plane[ray.column]) }
+  for i, sheet in sheets {
+    invariant is_sum_of(plane, sheets[..i], gas, grid)
+
+    for j, ray in sheet {
+      invariant is_sum_of(plane, sheets[..i] + [sheet[..j]], gas, grid)
+
+      if ray.gas == gas and ray.column < grid.columns { ray.shine(edit plane[ray.column]) }
+    }
   }
 
   plane
@@ -75,11 +99,11 @@ fn Ray.shine(self, edit cells: [u32]) {
   }
 }
 
-pub proof fn order_never_matters(rays: [Ray], shuffled: [Ray], gas: Gas, grid: Grid) {
-  require is_permutation(rays, shuffled)
-  claim gather(rays, gas, grid) == gather(shuffled, gas, grid)
+pub proof fn order_never_matters(sheets: [Sheet], shuffled: [Sheet], grid: Grid) {
+  require is_permutation(sheets, shuffled)
+  claim Light.of(sheets, grid) == Light.of(shuffled, grid)
 }
 
-pub proof fn more_rays_never_dim(rays: [Ray], more: [Ray], gas: Gas, column: Line, row: Line) {
-  claim total_light(rays + more, gas, column, row) >= total_light(rays, gas, column, row)
+pub proof fn more_never_dims(sheets: [Sheet], more: Sheet, gas: Gas, column: Line, row: Line) {
+  claim total_light(sheets + [more], gas, column, row) >= total_light(sheets, gas, column, row)
 }

@@ -10,18 +10,18 @@ expect Gas.green_oxygen.profile()[56] == 1024
 expect full_strength * 1024 == unit
 
 test "light adds up where rays overlap" {
-  rays = [even_ray(1, 0, 3, 1), even_ray(1, 2, 4, 10), even_ray(2, 1, 2, 100)]
-  expect gather(rays, :green_oxygen, grid)
+  sheets: List<Sheet> = [[even_ray(1, 0, 3, 1)], [even_ray(1, 2, 4, 10), even_ray(2, 1, 2, 100)]]
+  expect gather(sheets, :green_oxygen, grid)
     == [[0, 0, 0, 0], [1024, 1024, 11_264, 10_240], [0, 102_400, 0, 0]]
 }
 
 test "a ray lights only its own gas's plane, and only inside the grid" {
   dark: Plane = [[0, 0, 0, 0], [0, 0, 0, 0], [0, 0, 0, 0]]
-  expect gather([even_ray(1, 0, 3, 1)], :red_oxygen, grid) == dark
-  expect gather([even_ray(3, 0, 3, 1), even_ray(0, 4, 9, 1)], :green_oxygen, grid) == dark
+  expect gather([[even_ray(1, 0, 3, 1)]], :red_oxygen, grid) == dark
+  expect gather([[even_ray(3, 0, 3, 1), even_ray(0, 4, 9, 1)]], :green_oxygen, grid) == dark
 }
 
 test "a huge pile of rays stops at the brightest light, and doesn't wrap round to dark" {
-  plane = gather(List.filled(100, even_ray(0, 0, 1, 65_535)), :green_oxygen, grid)
+  plane = gather([List.filled(100, even_ray(0, 0, 1, 65_535))], :green_oxygen, grid)
   expect plane[0][0] == brightest
 }

@@ -1,0 +1,165 @@
+// Colors the gathered light, and spreads it over the sky.
+import math
+import shading { Rgb, rgb }
+import ../rules/gas { Gas }
+import ../rules/light { Grid, Light, Plane, unit }
+import ./lens { Lens, cell_size, narrowing }
+import ./pixel { Pixel, blend, pixel_of, share_of }
+
+const nitrogen_color = rgb(0.8, 0.03, 0.6)
+const green_color = rgb(0.055, 0.8, 0.17)
+const red_color = rgb(0.075, 0.003, 0.017)
+
+const night_overhead = rgb(0.0006, 0.0012, 0.006)
+const night_at_horizon = rgb(0.004, 0.014, 0.034)
+
+// The air scatters this share of the aurora's light into a halo, which is worked out on a coarse
+// grid with about this many rows.
+const scattering: F32 = 0.16
+const halo_rows = 22
+
+// One gas's light in each row of each column, where 1 is a plain curtain at its brightest.
+type Layer = List<List<F32>>
+
+pub data Glow { grid: Grid, nitrogen: Layer, green: Layer, red: Layer }
+
+pub fn Glow.of(light: Light, lens: Lens) -> Glow {
+  Glow {
+    grid: lens.grid(),
+    nitrogen: layer_of(light.nitrogen, :nitrogen, lens),
+    green: layer_of(light.green, :green_oxygen, lens),
+    red: layer_of(light.red, :red_oxygen, lens),
+  }
+}
+
+// Lets a gas's light seep sideways, first to the right and then to the left.
+fn layer_of(plane: Plane, gas: Gas, lens: Lens) -> Layer {
+  seepage = F32((-lens.units_per_cell() / gas.drift).exp())
+  var layer = plane.map(cells => cells.map(cell => F32(cell) / F32(unit)))
+  for x in 1..layer.size { seep(edit layer[x - 1], edit layer[x], seepage) }
+  for x in reverse 1..layer.size { seep(edit layer[x], edit layer[x - 1], seepage) }
+  layer
+}
+
+fn seep(edit from: [F32], edit into: [F32], share: F32) {
+  require from.size == into.size
+
+  // The tiny term keeps a long tail from becoming so small that the processor slows down on it.
+  for y in 0..into.size { into[y] = into[y] * (1.0 - share) + from[y] * share + 1e-12 }
+}
+
+// The light of the night itself, with the aurora's halo. Each patch is `scale` cells each way.
+pub data Halo { scale: Int, columns: List<List<Rgb>> }
+
+pub fn Glow.halo(self) -> Halo {
+  scale = @grid.rows.ceil_div(halo_rows)
+  var patches = List.filled_by(
+    @grid.columns / scale + 2,
+    x => List.filled_by(@grid.rows / scale + 2, y => @mean_color(x * scale, y * scale, scale)),
+  )
+
+  for _ in 0..3 { patches = blurred_and_turned(blurred_and_turned(patches)) }
+  for edit column in patches {
+    for y in 0..column.size {
+      lowness = (-3.2 * F32(y * scale) / F32(@grid.rows)).exp()
+      column[y] = column[y] * scattering + night_overhead.mix(night_at_horizon, lowness)
+    }
+  }
+
+  Halo { scale, columns: patches }
+}
+
+// The mean color of the square of cells around this one.
+fn Glow.mean_color(self, column: Int, row: Int, side: Int) -> Rgb {
+  (left, bottom) = (column - side / 2, row - side / 2)
+  first_row = bottom.clamp(0, @grid.rows)
+  end_row = (bottom + side).clamp(first_row, @grid.rows)
+  var color = shading.black
+  for x in max(left, 0)..min(left + side, @grid.columns) {
+    color += color_of(
+      math.sum(@nitrogen[x][first_row..end_row]),
+      math.sum(@green[x][first_row..end_row]),
+      math.sum(@red[x][first_row..end_row]),
+    )
+  }
+
+  color / F32(side * side)
+}
+
+fn color_of(nitrogen: F32, green: F32, red: F32) -> Rgb {
+  nitrogen_color * nitrogen + green_color * green + red_color * red
+}
+
+// Blurs along each list, and swaps rows with columns, so that a second call blurs the other way.
+fn blurred_and_turned(lines: [List<Rgb>]) -> List<List<Rgb>> {
+  last = lines[0].size - 1
+  List.filled_by(
+    last + 1,
+    i => lines.map(line => (line[max(i - 1, 0)] + line[i] + line[min(i + 1, last)]) / 3.0),
+  )
+}
+
+// The halo's color in each row of one column of the fine grid.
+fn Halo.fill_column(self, column: Int, edit colors: [Rgb]) {
+  (left, right) = (@columns[column / @scale], @columns[column / @scale + 1])
+  across = F32(column % @scale) / F32(@scale)
+  for y in 0..colors.size.ceil_div(@scale) {
+    var color = left[y].mix(right[y], across)
+    step = (left[y + 1].mix(right[y + 1], across) - color) / F32(@scale)
+    for row in y * @scale..min((y + 1) * @scale, colors.size) {
+      colors[row] = color
+      color += step
+    }
+  }
+}
+
+// A pixel for each cell, row by row from the horizon.
+fn Glow.shade(self, halo: Halo) -> List<Pixel> {
+  var cells = List<Pixel>.filled(@grid.columns * @grid.rows, 0)
+  var backdrop = List.filled(@grid.rows, shading.black)
+  for x in 0..@grid.columns {
+    halo.fill_column(x, edit backdrop)
+    (nitrogen, green, red) = (@nitrogen[x], @green[x], @red[x])
+    for y in 0..@grid.rows {
+      aurora = color_of(nitrogen[y], green[y], red[y])
+      cells[y * @grid.columns + x] = pixel_of(aurora + backdrop[y])
+    }
+  }
+
+  cells
+}
+
+// Paints each row of `pixels` that's above the horizon, drawing the grid's fan together as it
+// rises.
+pub fn Glow.paint(self, halo: Halo, lens: Lens, edit pixels: [Pixel]) {
+  cells = @shade(halo)
+  columns = @grid.columns
+  var line = List<Pixel>.filled(columns, 0)
+  for y in 0..lens.horizon() {
+    left_edge = lens.place_of(0.5, F64(y) + 0.5)
+    row = left_edge.y / lens.units_per_cell()
+    below = row.to_int_clamped(0, @grid.rows - 2) * columns
+    share = share_of(row - row.floor())
+    for x in 0..columns {
+      line[x] = blend(cells[below + x], cells[below + columns + x], share)
+    }
+
+    step = 1.0 / narrowing(left_edge.y) / F64(cell_size)
+    stretch(
+      line,
+      lens.column_of(left_edge) - 0.5,
+      step,
+      edit pixels[y * lens.width..][..lens.width],
+    )
+  }
+}
+
+// Fills `row` with samples of `line`, which begin at `start` and are `step` apart.
+fn stretch(line: [Pixel], start: F64, step: F64, edit row: [Pixel]) {
+  var position = (start * 65_536.0).to_int_clamped(0, 1 << 40)
+  stride = (step * 65_536.0).to_int_clamped(0, 1 << 20)
+  for edit pixel in row {
+    pixel = blend(line[position >> 16], line[(position >> 16) + 1], u32((position >> 8) & 255))
+    position += stride
+  }
+}

@@ -1,0 +1,44 @@
+// Colors as the screen takes them.
+import shading { Rgb }
+
+// A byte each for red, green, blue and opacity, with red in the lowest.
+pub type Pixel = u32
+
+// How much of one color to take in a blend, out of 256.
+pub type Share = u32 where it <= 256
+
+const opaque: u32 = 0xff00_0000
+
+// Red and blue have a spare byte above each, so one multiplication scales them both.
+const red_and_blue: u32 = 0x00ff_00ff
+const green: u32 = 0x0000_ff00
+
+pub fn share_of(fraction: F64) -> Share { u32((fraction * 256.0).to_int_clamped(0, 256)) }
+
+pub fn blend(from: Pixel, to: Pixel, share: Share) -> Pixel {
+  rest = 256 - share
+  outer = (from & red_and_blue) * rest + (to & red_and_blue) * share + 0x0080_0080
+  inner = (from & green) * rest + (to & green) * share + 0x0000_8000
+  ((outer >> 8) & red_and_blue) | ((inner >> 8) & green) | opaque
+}
+
+// Shows any amount of light. As on film, more always looks at least as bright, and nears white.
+pub fn pixel_of(light: Rgb) -> Pixel {
+  byte_of(light.r) | (byte_of(light.g) << 8) | (byte_of(light.b) << 16) | opaque
+}
+
+fn byte_of(light: F32) -> u32 {
+  response = 1.0 - 1.0 / (1.0 + light + 0.5 * light * light)
+  u32((response.sqrt() * 255.0 + 0.5).to_int_clamped(0, 255))
+}
+
+pub fn bytes_of(pixels: [Pixel]) -> List<u8> {
+  var bytes = List.filled(pixels.size * 4, u8(0))
+  for i, pixel in pixels { bytes.store_le32(i * 4, pixel) }
+  bytes
+}
+
+expect blend(0xff00_40ff, 0xffff_c000, 128) == 0xff80_8080
+expect blend(0xff12_3456, 0xffff_ffff, 0) == 0xff12_3456
+expect pixel_of(shading.rgb(0, 1, 1000)) == 0xffff_c600
+expect bytes_of([0xff03_0201]) == [1, 2, 3, 255]

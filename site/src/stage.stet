@@ -1,0 +1,60 @@
+// The canvas, and the loop that paints it.
+import browser
+import ./hand
+import ./night
+import ./paint/lens { Lens }
+import ./rules/camera { Frame }
+import ./rules/curtain { Curtain }
+import ./rules/hem { Point }
+import ./studio
+
+const most_pixels = 1_100_000.0
+
+var lens = Lens { width: 1280, height: 800 }
+
+fn animate(canvas: HTMLCanvasElement) {
+  pen = canvas.get_context("2d", alpha: false) else return
+  var last_time = frame_time(await Window.next_frame())
+  loop {
+    now = frame_time(await Window.next_frame())
+    night.advance(max(now - last_time, 0))
+    last_time = now
+    @lens = lens_for(canvas)
+    show(studio.next_frame(curtains_in_view(), @lens, night.time), canvas, pen)
+  }
+}
+
+fn frame_time(milliseconds: F64) -> Size { milliseconds.round().to_int_clamped(0, 1 << 50) }
+
+fn lens_for(canvas: HTMLCanvasElement) -> Lens {
+  density = window.device_pixel_ratio
+  Lens.fitting(F64(canvas.client_width) * density, F64(canvas.client_height) * density, most_pixels)
+}
+
+fn curtains_in_view() -> List<Curtain> {
+  hem = hand.draft else return night.sky.curtains
+  night.sky.curtains + [Curtain { hem }]
+}
+
+fn show(frame: Frame, canvas: HTMLCanvasElement, pen: CanvasRenderingContext2D) {
+  if canvas.width != frame.width { canvas.width = frame.width }
+  if canvas.height != frame.height { canvas.height = frame.height }
+  pen.put_image_data(ImageData(frame.pixels, frame.width), 0, 0)
+}
+
+fn point_of(event: PointerEvent) -> Point {
+  @lens.point_at(event.x / event.width, event.y / event.height)
+}
+
+pub view Stage() {
+  <canvas
+    class="sky"
+    role="img"
+    aria-label="A night sky with {night.sky.curtains.size.with_noun("curtain", "curtains")} of light"
+    on.mount={await animate(element)}
+    on.pointerdown={hand.press(event, point_of(event))}
+    on.pointermove={hand.move(event, point_of(event))}
+    on.pointerup={hand.lift(event, point_of(event))}
+    on.pointercancel={hand.lose(event)}
+  ></canvas>
+}

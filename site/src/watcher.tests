@@ -1,0 +1,44 @@
+// What the page tests do and look at, in a window that's small enough to paint quickly.
+import test_tabs { BrowserTab, TestColor, css, open_blank_tab, wait }
+
+pub fn sky() -> Text { css("canvas.sky") }
+
+// The horizon of this window is at y = 408.
+pub fn open_night() -> BrowserTab {
+  tab = open_blank_tab()
+  tab.resize(800, 600)
+  tab.set_frame_rate(10)
+  tab.visit("/")
+  wait(300ms)
+  tab
+}
+
+pub fn start_sweep(tab: BrowserTab, corners: [(F64, F64)]) {
+  for i, (x, y) in corners {
+    tab.point_at(sky(), x, y)
+    if i == 0 { tab.pointer_down() }
+  }
+}
+
+pub fn sweep(tab: BrowserTab, corners: [(F64, F64)]) {
+  start_sweep(tab, corners)
+  tab.pointer_up()
+  wait(200ms)
+}
+
+pub fn draw_level(tab: BrowserTab, y: F64) { sweep(tab, [(150.0, y), (650.0, y)]) }
+
+pub fn is_green(color: TestColor) -> Bool {
+  color.g > 100 and color.g > color.r + 30 and color.g > color.b + 30
+}
+
+// Whether a hem hangs here, with green just above it and much less below.
+pub fn has_hem_at(tab: BrowserTab, x: F64, y: F64) -> Bool {
+  above = tab.color_at(sky(), x, y - 6.0)
+  is_green(above) and above.g > tab.color_at(sky(), x, y + 8.0).g + 40
+}
+
+pub fn curtain_count(tab: BrowserTab) -> Int {
+  tab.name_of(sky()).words().list().filter_map(word => word.to_int()).first()
+    else panic("the sky's label has no count")
+}

@@ -1,5 +1,7 @@
 import test_tabs { wait }
-import ./watcher { curtain_count, draw_level, has_hem_at, open_night, sky, start_sweep, sweep }
+import ./watcher {
+  curtain_count, draw_level, has_hem_at, is_green, open_night, sky, start_sweep, sweep,
+}
 
 with test_tabs
 
@@ -50,4 +52,13 @@ test "a curtain keeps its place in the sky when the window changes" {
   tab.resize(700, 900)
   wait(200ms)
   expect has_hem_at(tab, 350.0, 420.0)
+}
+
+test "the lake reflects a curtain, more dimly, and only beneath it" {
+  tab = open_night()
+  expect not is_green(tab.color_at(sky(), 250.0, 510.0))
+  sweep(tab, [(100.0, 280.0), (380.0, 280.0)])
+  reflection = tab.color_at(sky(), 250.0, 510.0)
+  expect is_green(reflection) and reflection.g < tab.color_at(sky(), 250.0, 274.0).g
+  expect not is_green(tab.color_at(sky(), 550.0, 510.0))
 }

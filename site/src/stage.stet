@@ -14,13 +14,14 @@ var lens = Lens { width: 1280, height: 800 }
 
 fn animate(canvas: HTMLCanvasElement) {
   pen = canvas.get_context("2d", alpha: false) else return
+  var painter = studio.open_studio(lens_for(canvas))
   var last_time = frame_time(await Window.next_frame())
   loop {
     now = frame_time(await Window.next_frame())
     night.advance(max(now - last_time, 0))
     last_time = now
     @lens = lens_for(canvas)
-    show(studio.next_frame(curtains_in_view(), @lens, night.time), canvas, pen)
+    show(studio.next_frame(edit painter, curtains_in_view(), @lens, night.time), canvas, pen)
   }
 }
 

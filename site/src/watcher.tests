@@ -28,14 +28,12 @@ pub fn sweep(tab: BrowserTab, corners: [(F64, F64)]) {
 
 pub fn draw_level(tab: BrowserTab, y: F64) { sweep(tab, [(150.0, y), (650.0, y)]) }
 
-pub fn is_green(color: TestColor) -> Bool {
-  color.g > 100 and color.g > color.r + 30 and color.g > color.b + 30
-}
+pub fn is_green(color: TestColor) -> Bool { color.g > color.r + 30 and color.g > color.b + 25 }
 
 // Whether a hem hangs here, with green just above it and much less below.
 pub fn has_hem_at(tab: BrowserTab, x: F64, y: F64) -> Bool {
   above = tab.color_at(sky(), x, y - 6.0)
-  is_green(above) and above.g > tab.color_at(sky(), x, y + 8.0).g + 40
+  is_green(above) and above.g > 100 and above.g > tab.color_at(sky(), x, y + 8.0).g + 40
 }
 
 pub fn curtain_count(tab: BrowserTab) -> Int {

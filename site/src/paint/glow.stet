@@ -7,7 +7,7 @@ import ./lens { Lens, cell_size, narrowing }
 import ./pixel { Pixel, blend, pixel_of, share_of }
 
 const nitrogen_color = rgb(0.8, 0.03, 0.6)
-const green_color = rgb(0.055, 0.8, 0.17)
+const green_color = rgb(0.055, 0.66, 0.16)
 const red_color = rgb(0.075, 0.003, 0.017)
 
 const night_overhead = rgb(0.0006, 0.0012, 0.006)

@@ -3,39 +3,44 @@ import ../rules/camera { Frame }
 import ../rules/curtain { Curtain }
 import ../rules/light { Light }
 import ./glow { Glow }
-import ./lens { Lens }
+import ./lake
 import ./pixel { Pixel, bytes_of }
 import ./rays { rays_of }
+import ./scenery { Scenery }
+import ./stars
 
 // The curtains reach the picture only through the sum of their light.
-pub fn paint(curtains: [Curtain], lens: Lens, seconds: F64) -> Frame {
-  sheets = curtains.map(curtain => rays_of(curtain, lens, seconds))
-  compose(Light.of(sheets, lens.grid()), lens)
+pub fn paint(curtains: [Curtain], scenery: Scenery, seconds: F64) -> Frame {
+  sheets = curtains.map(curtain => rays_of(curtain, scenery.lens, seconds))
+  compose(Light.of(sheets, scenery.lens.grid()), scenery, seconds)
 }
 
-fn compose(light: Light, lens: Lens) -> Frame {
+fn compose(light: Light, scenery: Scenery, seconds: F64) -> Frame {
+  lens = scenery.lens
   aurora = Glow.of(light, lens)
   var pixels = List<Pixel>.filled(lens.width * lens.height, 0xff00_0000)
   aurora.paint(aurora.halo(), lens, edit pixels)
+  stars.paint(scenery.stars, lens, seconds, edit pixels)
+  lake.paint(lens, seconds, edit pixels)
   Frame { width: lens.width, height: lens.height, pixels: bytes_of(pixels) }
 }
 
 pub proof fn order_never_changes_the_picture(
   curtains: [Curtain],
   shuffled: [Curtain],
-  lens: Lens,
+  scenery: Scenery,
   seconds: F64,
 ) {
   require is_permutation(curtains, shuffled)
-  claim if paint(curtains, lens, seconds) returns frame {
-    if paint(shuffled, lens, seconds) returns other { frame == other }
+  claim if paint(curtains, scenery, seconds) returns frame {
+    if paint(shuffled, scenery, seconds) returns other { frame == other }
   }
 
-  proof permutation_map(curtains, shuffled, curtain => rays_of(curtain, lens, seconds))
+  proof permutation_map(curtains, shuffled, curtain => rays_of(curtain, scenery.lens, seconds))
 
-  if curtains.map(curtain => rays_of(curtain, lens, seconds)) returns sheets {
-    if shuffled.map(curtain => rays_of(curtain, lens, seconds)) returns others {
-      proof light.order_never_matters(sheets, others, lens.grid())
+  if curtains.map(curtain => rays_of(curtain, scenery.lens, seconds)) returns sheets {
+    if shuffled.map(curtain => rays_of(curtain, scenery.lens, seconds)) returns others {
+      proof light.order_never_matters(sheets, others, scenery.lens.grid())
     }
   }
 }

@@ -32,6 +32,11 @@ fn byte_of(light: F32) -> u32 {
   u32((response.sqrt() * 255.0 + 0.5).to_int_clamped(0, 255))
 }
 
+// The first pixel that a span touches, and the one after the last, in a line of `count` pixels.
+pub fn pixels_between(from: F64, to: F64, count: Size) -> (Int, Int) {
+  (from.floor().to_int_clamped(0, count), to.ceil().to_int_clamped(0, count))
+}
+
 pub fn bytes_of(pixels: [Pixel]) -> List<u8> {
   var bytes = List.filled(pixels.size * 4, u8(0))
   for i, pixel in pixels { bytes.store_le32(i * 4, pixel) }

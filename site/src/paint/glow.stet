@@ -12,6 +12,7 @@ const red_color = rgb(0.075, 0.003, 0.017)
 
 const night_overhead = rgb(0.0006, 0.0012, 0.006)
 const night_at_horizon = rgb(0.004, 0.014, 0.034)
+const starlit_snow = rgb(0.012, 0.014, 0.02)
 
 // The air scatters this share of the aurora's light into a halo, which is worked out on a coarse
 // grid with about this many rows.
@@ -111,6 +112,25 @@ fn Halo.fill_column(self, column: Int, edit colors: [Rgb]) {
       color += step
     }
   }
+}
+
+// The color of snow in each column of the picture. It's lit by the whole sky, and most of all by
+// the part that's above it.
+pub fn Halo.skylight(self, lens: Lens) -> List<Pixel> {
+  overhead = @columns.map(column => mean(column))
+  everywhere = mean(overhead)
+  List.filled_by(lens.width, x => {
+    position = F32(lens.column_of(lens.place_of(F64(x), F64(lens.horizon())))) / F32(@scale)
+    left = position.to_int_clamped(0, overhead.size - 2)
+    local = overhead[left].mix(overhead[left + 1], position - F32(left))
+    pixel_of(starlit_snow + local * 4.0 + everywhere * 5.0)
+  })
+}
+
+fn mean(colors: [Rgb]) -> Rgb {
+  var total = shading.black
+  for color in colors { total += color }
+  total / F32(colors.size)
 }
 
 // A pixel for each cell, row by row from the horizon.

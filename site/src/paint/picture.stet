@@ -18,10 +18,14 @@ pub fn paint(curtains: [Curtain], scenery: Scenery, seconds: F64) -> Frame {
 fn compose(light: Light, scenery: Scenery, seconds: F64) -> Frame {
   lens = scenery.lens
   aurora = Glow.of(light, lens)
+  halo = aurora.halo()
+  skylight = halo.skylight(lens)
   var pixels = List<Pixel>.filled(lens.width * lens.height, 0xff00_0000)
-  aurora.paint(aurora.halo(), lens, edit pixels)
+  aurora.paint(halo, lens, edit pixels)
   stars.paint(scenery.stars, lens, seconds, edit pixels)
+  scenery.far_shore.paint(skylight, edit pixels)
   lake.paint(lens, seconds, edit pixels)
+  scenery.near_shore.paint(skylight, edit pixels)
   Frame { width: lens.width, height: lens.height, pixels: bytes_of(pixels) }
 }
 

@@ -1,7 +1,7 @@
 // A gust of solar wind, and the train of curls that it sends along a hem.
 import shading
 import vectors { Vec2, vec2 }
-import ./hem { Hem, Point, sky_height }
+import ./hem { Across, Hem, Point, sky_height }
 
 // A gust has died away completely after this many milliseconds.
 pub const lifetime = 7000
@@ -15,7 +15,7 @@ pub type Strength = Int where 1 <= it <= 100
 pub type Heading = onward | back
 
 // What the watcher did: where the flick began, which way it went, and how hard.
-pub data Flick { at: Point, rightward: Int, upward: Int, strength: Strength }
+pub data Flick { at: Point, rightward: Across, upward: Across, strength: Strength }
 
 // `start` is the position, among the hem's points, at which the gust landed.
 pub data Gust { start: Size, heading: Heading, strength: Strength, age: Size = 0 }

@@ -2,6 +2,15 @@
 
 @palette { color: #5ff0a8; gray: cool }
 
+:root {
+  --glass: rgb(6 11 20 / 0.72);
+  --glass-edge: rgb(190 230 255 / 0.13);
+  --starlight: #e6f1f5;
+  --dim-starlight: #a9bcc7;
+  --aurora: #6cf5b0;
+  --font-heading: "Iowan Old Style", "Palatino Linotype", Palatino, Georgia, serif;
+}
+
 html,
 body {
   background: #04070f;
@@ -12,13 +21,28 @@ main {
   position: fixed;
   inset: 0;
   overflow: hidden;
+  color: var(--starlight);
 }
 
-.sky {
+/* The sky can be drawn on everywhere but on the controls themselves. */
+.masthead {
   position: absolute;
-  inset: 0;
-  width: 100%;
-  height: 100%;
-  cursor: crosshair;
-  touch-action: none;
+  inset: 0 0 auto;
+  display: flex;
+  align-items: center;
+  justify-content: space-between;
+  padding: 0.75rem 1rem 0 1.5rem;
+  pointer-events: none;
+  user-select: none;
 }
+
+h1 {
+  margin: 0;
+  font-size: 1.3rem;
+  font-style: italic;
+  font-weight: 400;
+  letter-spacing: 0.02em;
+  text-shadow: 0 1px 8px #000;
+}
+
+.toasts { --toasts-inset: 4rem 1rem auto auto }

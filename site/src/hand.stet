@@ -1,31 +1,93 @@
 // What the watcher's pointer is doing in the sky.
+import widgets/toasts
 import ./night
+import ./rules/gust { Flick }
 import ./rules/hem { Hem, Point, Stroke }
 
-// One pointer has the sky at a time, so a second finger can't spoil a line.
-data Gesture { pointer: Int, stroke: Stroke }
+pub table Tool | label: Str | key: Str | hint: Str {
+  draw         | "Draw"     | "d"      | "Sweep a line across the sky. Double back to make a fold."
+  wind         | "Wind"     | "w"      | "Flick along a curtain’s hem to send curls down it."
+  erase        | "Erase"    | "e"      | "Press near a curtain to take it down."
+}
 
+// A gesture keeps the tool that it began with, even if a key picks another meanwhile.
+type Motion = drawing(Stroke) | flicking(from: Point, since: F64) | erasing
+
+// One pointer has the sky at a time, so a second finger can't spoil a line.
+data Gesture { pointer: Int, motion: Motion }
+
+pub var tool = Tool.draw
 var gesture: Gesture? = none
+var pointer_at: Point? = none
 
 // The curtain that's being drawn, which shines before it's finished.
-pub live draft: Hem? = @gesture?.stroke.hem()
+pub live draft: Hem? = if @gesture?.motion is some(:drawing(stroke)) { stroke.hem() } else { none }
+
+// The line of the curtain that the wind or the eraser would reach.
+pub live aimed_at: Hem? = nearest_hem(aim())
+
+pub live flick_trail: List<Point>? = match (@gesture?.motion, @pointer_at) {
+  (some(:flicking(from, _)), some(to)) => [from, to]
+  else => none
+}
+
+fn aim() -> Point? {
+  match @gesture?.motion {
+    some(:drawing(_)) => none
+    some(:flicking(from, _)) => from
+    some(:erasing) => @pointer_at
+    none => if @tool == :draw { none } else { @pointer_at }
+  }
+}
+
+fn nearest_hem(target: Point?) -> Hem? { night.sky.curtains[try night.sky.nearest(try target)].hem }
+
+pub fn pick(tool: Tool) { @tool = tool }
 
 pub fn press(event: PointerEvent, at: Point) {
-  if event.button != 0 or @gesture is not none { return }
-  @gesture = Gesture { pointer: event.id, stroke: Stroke(at) }
+  if event.button != 0 or is_another_pointer(event) { return }
+  motion: Motion = match @tool {
+    :draw => :drawing(Stroke(at))
+    :wind => :flicking(from: at, since: event.time_stamp)
+    :erase => :erasing
+  }
+
+  @gesture = Gesture { pointer: event.id, motion }
+  @pointer_at = at
 }
 
 pub fn move(event: PointerEvent, to: Point) {
-  if edit @gesture is some(gesture) and gesture.pointer == event.id { gesture.stroke.sweep_to(to) }
+  if is_another_pointer(event) { return }
+  @pointer_at = to
+  if edit @gesture is some(Gesture { motion: :drawing(stroke), .. }) { stroke.sweep_to(to) }
 }
 
 pub fn lift(event: PointerEvent, at: Point) {
-  if @gesture?.pointer != event.id { return }
+  if is_another_pointer(event) { return }
   move(event, at)
-  if @draft is some(hem) { night.hang(hem) }
-  @gesture = none
+  finished = @gesture.take() else return
+  match finished.motion {
+    :drawing(stroke) => finish_drawing(stroke)
+    :flicking(from, since) => night.blow(Flick.between(from, at, event.time_stamp - since))
+    :erasing => night.take_down(at)
+  }
+}
+
+fn finish_drawing(stroke: Stroke) {
+  match stroke.hem() {
+    some(hem) => night.hang(hem)
+    none => toasts.show("Sweep a longer line to hang a curtain.")
+  }
 }
 
 pub fn lose(event: PointerEvent) {
-  if @gesture?.pointer == event.id { @gesture = none }
+  if not is_another_pointer(event) { cancel() }
+}
+
+pub fn cancel() { @gesture = none }
+
+pub fn leave() { @pointer_at = none }
+
+fn is_another_pointer(event: PointerEvent) -> Bool {
+  @gesture is some(gesture) and gesture.pointer != event.id
 }

@@ -49,7 +49,7 @@ fn point_of(event: PointerEvent) -> Point {
 
 pub view Stage() {
   <canvas
-    class="sky"
+    class="sky with-{hand.tool.name}"
     role="img"
     aria-label="A night sky with {night.sky.curtains.size.with_noun("curtain", "curtains")} of light"
     on.mount={await animate(element)}
@@ -57,5 +57,25 @@ pub view Stage() {
     on.pointermove={hand.move(event, point_of(event))}
     on.pointerup={hand.lift(event, point_of(event))}
     on.pointercancel={hand.lose(event)}
+    on.pointerleave={hand.leave()}
   ></canvas>
+  <Guides/>
+}
+
+// These lie over the canvas and not on it, so that they never show in a photo.
+view Guides() {
+  <svg
+    class="guides"
+    viewBox="0 0 {@lens.width} {@lens.height}"
+    preserveAspectRatio="none"
+    aria-hidden="true"
+  >
+    if hand.aimed_at is some(hem) { <polyline class="aim" points={outline(hem.points)}/> }
+    if hand.flick_trail is some(trail) { <polyline class="trail" points={outline(trail)}/> }
+  </svg>
+}
+
+fn outline(points: [Point]) -> Text {
+  pixels = points.map(point => @lens.pixel_of(point.place()))
+  pixels.map(pixel => "{pixel.x.to_fixed(1)},{pixel.y.to_fixed(1)}").join(" ")
 }

@@ -40,3 +40,8 @@ pub fn curtain_count(tab: BrowserTab) -> Int {
   tab.name_of(sky()).words().list().filter_map(word => word.to_int()).first()
     else panic("the sky's label has no count")
 }
+
+// Whether the hem along this level has been moved off its line anywhere.
+pub fn is_stirred(tab: BrowserTab, y: F64) -> Bool {
+  any step in 0..9 { not has_hem_at(tab, 200.0 + 50.0 * F64(step), y) }
+}

@@ -53,13 +53,13 @@ fn visible_slopes(across: F64) -> List<Slope> {
 fn ground_at(across: F64, depth: F64) -> F64 {
   var ridges = 0.0, scale = 1.0
   for _ in 0..5 {
-    bump = noise(shading.vec2(F32(across / 3600.0 * scale + 31.7), F32(depth * 1.5 * scale + 4.2)))
-    ridges += (1.0 - (2.0 * F64(bump) - 1.0).abs()) / scale
+    bump = noise(shading.vec2(F32(across / 3600.0 * scale + 31.7), F32(depth * 0.8 * scale + 4.2)))
+    ridges += (1.0 - (2.0 * F64(bump) - 1.0).abs()) / scale.pow(1.25)
     scale *= 2.13
   }
 
   valley = 0.5 + 0.5 * F64(smoothstep(0.0, 7000.0, F32((across - 1200.0).abs())))
-  (ridges * ridges * 470.0 + 300.0) * valley * depth * (2.0 - depth)
+  (ridges * ridges * 560.0 + 300.0) * valley * depth * (2.0 - depth)
 }
 
 fn add_forest(edit shore: Cutout) {

@@ -6,7 +6,7 @@ import ../rules/light { Grid, Light, Plane, unit }
 import ./lens { Lens, cell_size, narrowing }
 import ./pixel { Pixel, blend, pixel_of, share_of }
 
-const nitrogen_color = rgb(0.8, 0.03, 0.6)
+const nitrogen_color = rgb(0.4, 0.02, 0.34)
 const green_color = rgb(0.055, 0.66, 0.16)
 const red_color = rgb(0.075, 0.003, 0.017)
 

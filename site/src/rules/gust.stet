@@ -7,7 +7,7 @@ import ./hem { Across, Hem, Point, sky_height }
 pub const lifetime = 7000
 
 // A curl lies flat at the hem's altitude, so from the ground it looks this much shallower.
-const foreshortening = 0.55
+const foreshortening = 0.5
 
 pub type Strength = Int where 1 <= it <= 100
 
@@ -16,6 +16,17 @@ pub type Heading = onward | back
 
 // What the watcher did: where the flick began, which way it went, and how hard.
 pub data Flick { at: Point, rightward: Across, upward: Across, strength: Strength }
+
+// A quick, long flick is the strongest, and a tap still gives a breath of wind.
+pub fn Flick.between(from: Point, to: Point, milliseconds: F64) -> Flick {
+  speed = from.distance(to) / (max(milliseconds, 0.0) + 150.0)
+  Flick {
+    at: from,
+    rightward: (to.x - from.x) / 2,
+    upward: (to.y - from.y) / 2,
+    strength: (30.0 + 6.0 * speed).to_int_clamped(1, 100),
+  }
+}
 
 // `start` is the position, among the hem's points, at which the gust landed.
 pub data Gust { start: Size, heading: Heading, strength: Strength, age: Size = 0 }
@@ -50,13 +61,13 @@ fn Gust.curl(self, hem: Hem, rank: Int) -> Curl {
   // A hem that's low in the sky is far away, so its curls look smaller and slower.
   nearness = 0.45 + F64(hem.points[@start].y) / F64(sky_height)
   room = F64(if @heading == :onward { hem.points.size - 1 - @start } else { @start })
-  reach = min((110.0 + 150.0 * force) * nearness, room) * (1.0 - 0.34 * F64(rank))
+  reach = min((130.0 + 170.0 * force) * nearness, room) * (1.0 - 0.38 * F64(rank))
   sign = if @heading == :onward { 1.0 } else { -1.0 }
 
   Curl {
     center: F64(@start) + sign * reach * progress * (2.0 - progress),
-    radius: (17.0 + 15.0 * force) * nearness * (1.0 - 0.2 * F64(rank)),
-    twist: sign * (2.2 + 1.7 * force) * (1.0 - 0.15 * F64(rank)) * swell(progress),
+    radius: (22.0 + 16.0 * force) * nearness * (1.0 - 0.2 * F64(rank)),
+    twist: sign * (1.9 + 1.2 * force) * (1.0 - 0.15 * F64(rank)) * swell(progress),
   }
 }
 
@@ -69,11 +80,11 @@ fn swell(progress: F64) -> F64 {
 // Turns the hem about the curl's center, most at the middle, which winds it into a spiral.
 fn Curl.wind_up(self, hem: Hem, edit sways: [Sway]) {
   pivot = hem.place_at(@center)
-  first = (@center - 3.0 * @radius).to_int_clamped(0, hem.points.size)
-  end = (@center + 3.0 * @radius + 1.0).to_int_clamped(0, hem.points.size)
+  first = (@center - 2.5 * @radius).to_int_clamped(0, hem.points.size)
+  end = (@center + 2.5 * @radius + 1.0).to_int_clamped(0, hem.points.size)
   for i in first..end {
     away = (F64(i) - @center) / @radius
-    angle = @twist * (-away * away).exp()
+    angle = @twist * (-away.abs().powi(3)).exp()
     arm = hem.points[i].place() - pivot
     sways[i].shift += turned(arm, angle) - arm
     sways[i].excitement += angle.abs() / 4.0
@@ -84,4 +95,12 @@ fn turned(arm: Vec2<F64>, angle: F64) -> Vec2<F64> {
   (sine, cosine) = (angle.sin(), angle.cos())
   depth = arm.y / foreshortening
   vec2(arm.x * cosine - depth * sine, (arm.x * sine + depth * cosine) * foreshortening)
+}
+
+test "a flick's strength goes by its speed" {
+  (from, to) = (Point { x: 0, y: 3000 }, Point { x: -3000, y: 3000 })
+  expect Flick.between(from, from, 80.0).strength == 30
+  expect Flick.between(from, to, 850.0).strength == 48
+  expect Flick.between(from, to, 150.0)
+    == Flick { at: from, rightward: -1500, upward: 0, strength: 90 }
 }

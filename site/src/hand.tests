@@ -1,0 +1,56 @@
+import test_tabs { css, wait }
+import ./watcher {
+  curtain_count, draw_level, has_hem_at, is_stirred, open_night, sky, start_sweep, sweep,
+}
+
+with test_tabs
+
+test "a flick stirs the nearest curtain alone, which settles back on its line" {
+  tab = open_night()
+  draw_level(tab, 120.0)
+  draw_level(tab, 320.0)
+  expect not is_stirred(tab, 120.0) and not is_stirred(tab, 320.0)
+  tab.click("Wind")
+  sweep(tab, [(250.0, 280.0), (400.0, 280.0)])
+  wait(1s)
+  expect is_stirred(tab, 320.0) and not is_stirred(tab, 120.0)
+  wait(6s)
+  expect not is_stirred(tab, 320.0) and curtain_count(tab) == 2
+}
+
+test "the dotted line shows which curtain the wind would reach" {
+  tab = open_night()
+  draw_level(tab, 120.0)
+  draw_level(tab, 320.0)
+  expect tab.count(css(".aim")) == 0
+  tab.click("Wind")
+  tab.point_at(sky(), 400.0, 210.0)
+  expect (tab.attribute(css(".aim"), "points") else "").starts_with("150.0,120.0 ")
+  tab.point_at(sky(), 400.0, 230.0)
+  expect (tab.attribute(css(".aim"), "points") else "").starts_with("150.0,320.0 ")
+
+  // A flick keeps the curtain that it began beside.
+  start_sweep(tab, [(400.0, 230.0), (500.0, 100.0)])
+  expect (tab.attribute(css(".aim"), "points") else "").starts_with("150.0,320.0 ")
+  expect tab.attribute(css(".trail"), "points") == "400.0,230.0 500.0,100.0"
+}
+
+test "the eraser takes down the nearest curtain" {
+  tab = open_night()
+  draw_level(tab, 120.0)
+  draw_level(tab, 320.0)
+  tab.click("Erase")
+  sweep(tab, [(400.0, 150.0)])
+  expect curtain_count(tab) == 1
+  expect has_hem_at(tab, 400.0, 320.0) and not has_hem_at(tab, 400.0, 120.0)
+}
+
+test "a dab, and a flick at an empty sky, each get a word of help" {
+  tab = open_night()
+  sweep(tab, [(400.0, 200.0), (405.0, 200.0)])
+  expect tab.is_visible("Sweep a longer line to hang a curtain.")
+  tab.click("Wind")
+  sweep(tab, [(250.0, 280.0), (400.0, 280.0)])
+  expect tab.is_visible("The wind needs a curtain to stir. Draw one first.")
+  expect curtain_count(tab) == 0
+}

@@ -1,0 +1,53 @@
+.dock {
+  position: absolute;
+  inset: auto 0 0;
+  display: grid;
+  justify-items: center;
+  gap: 0.55rem;
+  padding: 0 0.5rem max(0.9rem, env(safe-area-inset-bottom));
+  pointer-events: none;
+  user-select: none;
+}
+
+.hint {
+  margin: 0;
+  padding: 0.2rem 0.8rem;
+  border-radius: 1rem;
+  background: rgb(6 11 20 / 0.55);
+  font-size: 0.85rem;
+  text-align: center;
+}
+
+.bar {
+  display: flex;
+  align-items: center;
+  gap: 0.6rem;
+  padding: 0.35rem 0.6rem;
+  border: 1px solid var(--glass-edge);
+  border-radius: 1.4rem;
+  background: var(--glass);
+  pointer-events: auto;
+}
+
+.cluster { display: flex }
+
+.tool {
+  display: grid;
+  justify-items: center;
+  gap: 0.2rem;
+  width: min(3.7rem, 12.4vw);
+  padding: 0.5rem 0 0.4rem;
+  border-radius: 0.9rem;
+  color: var(--dim-starlight);
+  font-size: 0.72rem;
+  white-space: nowrap;
+}
+
+.tool :global(svg) { width: 1.25rem; height: 1.25rem }
+.tool:hover:enabled { color: var(--starlight) }
+.tool:disabled { opacity: 0.4 }
+
+.tool[aria-pressed="true"]:enabled {
+  background: rgb(108 245 176 / 0.13);
+  color: var(--aurora);
+}

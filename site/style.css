@@ -8,6 +8,7 @@
   --starlight: #e6f1f5;
   --dim-starlight: #a9bcc7;
   --aurora: #6cf5b0;
+  --recording: #ff8791;
   --font-heading: "Iowan Old Style", "Palatino Linotype", Palatino, Georgia, serif;
 }
 

@@ -1,6 +1,8 @@
 // Curtains of Northern Light: draw a line across the night, and it hangs there as an aurora.
 import site
 import widgets/toasts
+import widgets/tooltips
+import ./prints { LatestPrint }
 import ./stage { Stage }
 import ./toolbar { Toolbar }
 
@@ -13,6 +15,8 @@ view Page() {
       <h1>"Curtains of Northern Light"</h1>
     </header>
     <Toolbar/>
+    <LatestPrint/>
     <toasts.ToastList/>
+    <tooltips.Tooltips/>
   </main>
 }

@@ -37,3 +37,15 @@ polyline { vector-effect: non-scaling-stroke }
   stroke-width: 2;
   opacity: 0.7;
 }
+
+/* The mask keeps only the corners of this frame. */
+.viewfinder {
+  position: absolute;
+  inset: 0.5rem;
+  border: 2px solid var(--recording);
+  border-radius: 0.5rem;
+  mask:
+    linear-gradient(to right, #000 2.5rem, #0000 0 calc(100% - 2.5rem), #000 0) intersect,
+    linear-gradient(#000 2.5rem, #0000 0 calc(100% - 2.5rem), #000 0);
+  pointer-events: none;
+}

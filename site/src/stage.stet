@@ -1,12 +1,14 @@
 // The canvas, and the loop that paints it.
 import browser
+import ./album
+import ./exposure
 import ./hand
 import ./night
 import ./paint/lens { Lens }
 import ./rules/camera { Frame }
 import ./rules/curtain { Curtain }
 import ./rules/hem { Point }
-import ./studio
+import ./studio { Scene }
 
 const most_pixels = 1_100_000.0
 
@@ -18,10 +20,18 @@ fn animate(canvas: HTMLCanvasElement) {
   var last_time = frame_time(await Window.next_frame())
   loop {
     now = frame_time(await Window.next_frame())
-    night.advance(max(now - last_time, 0))
+
+    // A browser with a coarse clock may offer the same moment twice, and that's only one frame.
+    if now <= last_time { continue }
+    elapsed = now - last_time
     last_time = now
-    @lens = lens_for(canvas)
-    show(studio.next_frame(edit painter, curtains_in_view(), @lens, night.time), canvas, pen)
+    night.advance(elapsed)
+    scene = Scene { curtains: curtains_in_view(), lens: lens_for(canvas), time: night.time }
+    shot = studio.shoot(edit painter, scene, elapsed, exposure.shutter.open_for())
+    @lens = shot.lens
+    show(shot.frame, canvas, pen)
+    exposure.follow(shot.span_so_far)
+    if shot.photo is some(photo) { album.add(photo) }
   }
 }
 
@@ -60,6 +70,7 @@ pub view Stage() {
     on.pointerleave={hand.leave()}
   ></canvas>
   <Guides/>
+  if exposure.shutter.is_open() { <div class="viewfinder"></div> }
 }
 
 // These lie over the canvas and not on it, so that they never show in a photo.

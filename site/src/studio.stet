@@ -2,15 +2,29 @@
 import ./paint/lens { Lens }
 import ./paint/picture
 import ./paint/scenery { Scenery }
-import ./rules/camera { Frame }
+import ./rules/camera { Camera, Frame, Photo, Span }
 import ./rules/curtain { Curtain }
 
 // This stays in the Wasm's memory from frame to frame, and the page holds only a handle to it.
-pub unique type Studio { scenery: Scenery }
+pub unique type Studio { scenery: Scenery, camera: Camera }
 
-export fn open_studio(lens: Lens) -> Studio { Studio { scenery: Scenery(lens) } }
+// What to paint. `time` is in milliseconds.
+pub data Scene { curtains: List<Curtain>, lens: Lens, time: Int }
 
-export fn next_frame(edit studio: Studio, curtains: List<Curtain>, lens: Lens, time: Int) -> Frame {
-  if studio.scenery.lens != lens { studio.scenery = Scenery(lens) }
-  picture.paint(curtains, studio.scenery, F64(time) / 1000.0)
+// A frame to show, the lens that it was painted with, and any photo that has just been finished.
+pub data Shot { frame: Frame, lens: Lens, span_so_far: Span, photo: Photo? }
+
+export fn open_studio(lens: Lens) -> Studio { Studio { scenery: Scenery(lens), camera: Camera() } }
+
+// Paints a frame, and shows the camera that same frame.
+export fn shoot(edit studio: Studio, scene: Scene, elapsed: Size, open_for: Int?) -> Shot {
+  // An exposure's frames have to line up, so a new lens waits until it's over.
+  is_mid_exposure = open_for is not none and studio.camera.exposure() == open_for
+  if studio.scenery.lens != scene.lens and not is_mid_exposure {
+    studio.scenery = Scenery(scene.lens)
+  }
+
+  frame = picture.paint(scene.curtains, studio.scenery, F64(scene.time) / 1000.0)
+  photo = studio.camera.see(frame, elapsed, open_for)
+  Shot { frame, lens: studio.scenery.lens, span_so_far: studio.camera.span_so_far(), photo }
 }

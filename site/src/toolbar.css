@@ -51,3 +51,28 @@
   background: rgb(108 245 176 / 0.13);
   color: var(--aurora);
 }
+
+.timer {
+  margin-right: 0.8rem;
+  color: var(--recording);
+  font-variant-numeric: tabular-nums;
+  font-weight: 600;
+}
+
+.shutter {
+  display: grid;
+  flex: none;
+  place-items: center;
+  width: 3.4rem;
+  height: 3.4rem;
+  border-radius: 50%;
+  background: var(--starlight);
+  box-shadow: inset 0 0 0 2px var(--starlight), inset 0 0 0 5px #0a101b;
+  color: #0a101b;
+  touch-action: none;
+  transition: background 0.15s;
+  -webkit-touch-callout: none;
+}
+
+.shutter :global(svg) { width: 1.6rem; height: 1.6rem }
+.shutter[aria-pressed="true"] { background: var(--recording) }

@@ -1,10 +1,11 @@
 // The controls along the bottom of the window.
 import icons { Icon }
+import ./exposure
 import ./hand { Tool }
 
 pub view Toolbar() {
   <footer class="dock">
-    <p class="hint">{hand.tool.hint}</p>
+    if exposure.shutter.is_open() { <Readout/> } else { <p class="hint">{hand.tool.hint}</p> }
     <div class="bar">
       <div class="cluster" role="group" aria-label="Tools">
         for tool in Tool.all {
@@ -14,8 +15,39 @@ pub view Toolbar() {
           </button>
         }
       </div>
+      <ShutterButton/>
     </div>
   </footer>
+}
+
+view Readout() {
+  <p class="hint">
+    <span class="timer" role="timer">{exposure.describe(exposure.span)}</span>
+    if exposure.shutter.is_locked() {
+      "Press the shutter again to finish"
+    } else {
+      "Let go to finish"
+    }
+  </p>
+}
+
+// With a handler for moves, the button follows a pointer that slides off it, and hears it lift.
+view ShutterButton() {
+  <button
+    class="plain shutter"
+    aria-label="Shutter"
+    aria-pressed={exposure.shutter.is_open()}
+    data-tip="Hold for a long exposure"
+    data-tip-keys="S"
+    on.pointerdown={if event.button == 0 { exposure.press(:pointer(event.id), event.time_stamp) }}
+    on.pointermove={}
+    on.pointerup={exposure.release(:pointer(event.id), event.time_stamp)}
+    on.pointercancel={exposure.close()}
+    on.contextmenu.prevent={}
+    on.click={if event.click_count == 0 { exposure.toggle() }}
+  >
+    <Icon name={icons.aperture}/>
+  </button>
 }
 
 table icon_of(tool: Tool) -> icons.Drawing {

@@ -7,7 +7,10 @@ pub const most_frames = 1 << 23
 // `pixels` has a byte each for red, green, blue and opacity, row by row from the top.
 pub data Frame { width: Size, height: Size, pixels: List<u8> }
 
-pub data Photo { picture: Frame, frame_count: Size }
+// How long an exposure is.
+pub data Span { frames: Size = 0, milliseconds: Size = 0 }
+
+pub data Photo { picture: Frame, span: Span }
 
 // One exposure in progress. `seen` has its frames, for the proofs alone.
 type Film {
@@ -15,10 +18,10 @@ type Film {
   width: Size,
   height: Size,
   sums: List<u32>,
-  frame_count: Size = 0,
+  span: Span = Span {},
   seen: ProofOnly<List<List<u8>>> = proof_only([]),
 }
-  claim @frame_count == @seen.size and @frame_count <= most_frames
+  claim @span.frames == @seen.size and @span.frames <= most_frames
   claim every pixels in @seen { pixels.size == @sums.size }
   claim every i in 0..@sums.size { @sums[i] == total_at(@seen, i) }
 
@@ -39,39 +42,42 @@ fn Film.blank(exposure: Int, like: Frame) -> Film {
   Film { exposure, width: like.width, height: like.height, sums: List.filled(like.pixels.size, 0) }
 }
 
-fn Film.expose(edit self, pixels: [u8]) {
-  require pixels.size == @sums.size, @frame_count < most_frames
+fn Film.expose(edit self, pixels: [u8], elapsed: Size) {
+  require pixels.size == @sums.size, @span.frames < most_frames
   claim @seen == old @seen + [pixels] and @exposure == old @exposure
 
   for i in 0..pixels.size { @sums[i] += pixels[i] }
-  @frame_count += 1
+  @span = Span { frames: @span.frames + 1, milliseconds: @span.milliseconds + elapsed }
   @seen = proof_only(@seen + [pixels])
 }
 
 fn Film.develop(self) -> Photo {
-  require @frame_count > 0
-  claim is_average(result.picture.pixels, @seen) and result.frame_count == @seen.size
+  require @span.frames > 0
+  claim is_average(result.picture.pixels, @seen) and result.span.frames == @seen.size
 
-  pixels = @sums.map(sum => u8((2 * Int(sum) + @frame_count) / (2 * @frame_count)))
-  Photo { picture: Frame { width: @width, height: @height, pixels }, frame_count: @frame_count }
+  pixels = @sums.map(sum => u8((2 * Int(sum) + @span.frames) / (2 * @span.frames)))
+  Photo { picture: Frame { width: @width, height: @height, pixels }, span: @span }
 }
 
 pub type Camera { film: Film? }
-  claim if @film is some(film) { film.frame_count > 0 }
+  claim if @film is some(film) { film.span.frames > 0 }
 
 pub fn Camera.new() -> Camera { Camera { film: none } }
 
 // The number of the exposure that's on the film, if there is one.
 pub fn Camera.exposure(self) -> Int? { @film?.exposure }
 
+pub fn Camera.span_so_far(self) -> Span { @film?.span else Span {} }
+
 spec fn Camera.frames(self) -> [List<u8>] {
   if @film is some(film) { film.seen } else { [] }
 }
 
-// Shows the camera the next frame. While the shutter is open, `open_for` is the number of that
-// exposure, so two exposures stay apart even if no frame fell between them. An exposure's frames
-// have to be of one size. This returns the photo of an exposure that has just ended.
-pub fn Camera.see(edit self, frame: Frame, open_for: Int?) -> Photo? {
+// Shows the camera the next frame, `elapsed` milliseconds after the last. While the shutter is
+// open, `open_for` is the number of that exposure, so two exposures stay apart even if no frame
+// fell between them. An exposure's frames have to be of one size. This returns the photo of an
+// exposure that has just ended.
+pub fn Camera.see(edit self, frame: Frame, elapsed: Size, open_for: Int?) -> Photo? {
   spec goes_on = old @exposure() == open_for
 
   // The film has each frame since the shutter opened, once, and no other.
@@ -83,13 +89,13 @@ pub fn Camera.see(edit self, frame: Frame, open_for: Int?) -> Photo? {
   // Every exposure gives one photo, which is the average of just those frames.
   claim (result is not none) == (old @exposure() is not none and not goes_on)
   claim if result is some(photo) {
-    is_average(photo.picture.pixels, old @frames()) and photo.frame_count == (old @frames()).size
+    is_average(photo.picture.pixels, old @frames()) and photo.span.frames == (old @frames()).size
   }
 
   photo = if @exposure() == open_for { none } else { @film.take().map(film => film.develop()) }
   exposure = open_for else return photo
   var film = @film.take() else Film.blank(exposure, frame)
-  film.expose(frame.pixels)
+  film.expose(frame.pixels, elapsed)
   @film = film
   photo
 }

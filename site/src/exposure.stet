@@ -1,0 +1,38 @@
+// The page's shutter, and the exposure that it's open for.
+import widgets/toasts
+import ./rules/camera { Span }
+import ./rules/shutter { Grip, Shutter }
+
+const longest_minutes = 5
+
+pub var shutter = Shutter()
+pub var span = Span {}
+
+pub fn press(grip: Grip, time: F64) { @shutter.press(grip, time) }
+
+pub fn release(grip: Grip, time: F64) { @shutter.release(grip, time) }
+
+pub fn toggle() { @shutter.toggle() }
+
+pub fn close() { @shutter.close() }
+
+// Hears from the camera after each frame.
+pub fn follow(span_so_far: Span) {
+  @span = span_so_far
+  if span_so_far.milliseconds >= longest_minutes * 60_000 {
+    close()
+    toasts.show("The shutter closed itself after {longest_minutes} minutes.")
+  }
+}
+
+// A key that's let go in another window is never reported, and a hidden tab has no frames.
+task close_when_left {
+  loop {
+    await Window.wait_for(["blur", "visibilitychange"])
+    if not Window.is_visible() or not @shutter.is_locked() { close() }
+  }
+}
+
+pub fn describe(span: Span) -> Text {
+  "{(F64(span.milliseconds) / 1000.0).to_fixed(1)} s · {span.frames.with_noun("frame", "frames")}"
+}

@@ -1,0 +1,130 @@
+import test_tabs { BrowserTab, TestColor, css, role, wait }
+import ./png_reader { Png, read_png }
+import ./watcher { draw_level, is_green, open_night, sky, sweep }
+
+with test_tabs
+
+fn is_open(tab: BrowserTab) -> Bool { tab.attribute("Shutter", "aria-pressed") == "true" }
+
+fn captions(tab: BrowserTab) -> List<Text> {
+  wait(300ms)
+  tab.texts(css(".latest .caption"))
+}
+
+fn saved_photo(tab: BrowserTab) -> Png {
+  wait(300ms)
+  tab.click("Save")
+  read_png((tab.downloads().last() else panic("nothing was saved")).body)
+}
+
+fn mean_of(colors: [TestColor]) -> TestColor {
+  count = colors.size
+  TestColor {
+    r: (colors.sum(color => color.r) + count / 2) / count,
+    g: (colors.sum(color => color.g) + count / 2) / count,
+    b: (colors.sum(color => color.b) + count / 2) / count,
+    a: 255,
+  }
+}
+
+test "the saved file is the average of just the frames that showed while the shutter was open" {
+  set_time_limit(120s)
+  tab = open_night()
+  draw_level(tab, 280.0)
+  tab.click("Wind")
+  sweep(tab, [(250.0, 280.0), (400.0, 280.0)])
+
+  // Two places that the curls sweep over, and one in their reflection.
+  probes = [(260, 290), (330, 270), (330, 512)]
+  var seen = List.filled(probes.size, List<TestColor>())
+  tab.press_in("Shutter", "enter")
+  for _ in 0..5 {
+    wait(100ms)
+    for i, (x, y) in probes { seen[i].push(tab.color_at(sky(), F64(x), F64(y))) }
+  }
+
+  expect tab.texts(role(:timer)) == ["0.5 s · 5 frames"]
+  tab.press("enter")
+  photo = saved_photo(tab)
+  expect (photo.width, photo.height) == (800, 600)
+  for i, (x, y) in probes {
+    expect seen[i][0] != seen[i][4]
+    expect photo.color_at(x, y) == mean_of(seen[i])
+  }
+
+  expect is_green(photo.color_at(500, 512))
+  expect tab.downloads()[0].name.starts_with("aurora-2027-03-01-0900")
+}
+
+test "holding the shutter exposes until it's let go, even off the button" {
+  tab = open_night()
+  tab.hover("Shutter")
+  tab.pointer_down()
+  wait(1200ms)
+  expect is_open(tab) and tab.has_text(css(".hint"), "Let go to finish")
+  tab.point_at(sky(), 100.0, 100.0)
+  tab.pointer_up()
+  expect not is_open(tab)
+  expect captions(tab) == ["1.2 s · 12 frames"]
+  tab.click("Put away")
+  expect captions(tab) == []
+}
+
+test "a click locks the shutter open, and a second click closes it" {
+  tab = open_night()
+  tab.click("Shutter")
+  wait(2s)
+  expect is_open(tab) and tab.has_text(css(".hint"), "Press the shutter again to finish")
+  tab.click("Shutter")
+  expect captions(tab) == ["2.0 s · 20 frames"] and not is_open(tab)
+}
+
+test "an exposure that no frame fell in makes no photo" {
+  tab = open_night()
+  tab.click("Shutter")
+  tab.click("Shutter")
+  expect captions(tab) == [] and not is_open(tab)
+}
+
+test "a touch that's interrupted, or a hidden tab, ends the exposure and keeps it" {
+  tab = open_night()
+  tab.finger_down("Shutter", 20.0, 20.0)
+  wait(500ms)
+  tab.cancel_touch()
+  expect captions(tab) == ["0.5 s · 5 frames"]
+
+  tab.click("Shutter")
+  wait(700ms)
+  tab.hide()
+  wait(1m)
+  tab.show()
+  expect captions(tab) == ["0.7 s · 7 frames"] and not is_open(tab)
+}
+
+test "an exposure carries on at its first size when the window changes" {
+  set_time_limit(120s)
+  tab = open_night()
+  tab.click("Shutter")
+  wait(300ms)
+  tab.resize(500, 700)
+  wait(300ms)
+  tab.click("Shutter")
+  expect captions(tab) == ["0.6 s · 6 frames"]
+  photo = saved_photo(tab)
+  expect (photo.width, photo.height) == (800, 600)
+  expect tab.attribute(sky(), "width") == "500"
+}
+
+test "a shutter that's forgotten closes itself after five minutes" {
+  set_time_limit(120s)
+  tab = open_night()
+  tab.resize(320, 240)
+  tab.set_frame_rate(1)
+
+  // Frames now fall on whole seconds, and this waits for one.
+  wait(1700ms)
+  tab.click("Shutter")
+  wait(302s)
+  expect tab.is_visible("The shutter closed itself after 5 minutes.")
+  expect captions(tab) == ["300.0 s · 300 frames"]
+}

@@ -46,6 +46,7 @@ pub fn pick(tool: Tool) { @tool = tool }
 
 pub fn press(event: PointerEvent, at: Point) {
   if event.button != 0 or is_another_pointer(event) { return }
+  if @tool == :draw and not night.check_for_room() { return }
   motion: Motion = match @tool {
     :draw => :drawing(Stroke(at))
     :wind => :flicking(from: at, since: event.time_stamp)

@@ -1,27 +1,83 @@
 // The sky that the page shows, and the ways in which it changes.
+import json { Json }
+import storage
+import extra/undo
 import widgets/toasts
 import ./rules/gust { Flick }
 import ./rules/hem { Hem, Point }
 import ./rules/sky { Sky }
 
+// More than this would be slow to paint, and would add up to a white sky.
+const most_curtains = 12
+
+// What the watcher has drawn, which is kept for the next visit.
+data Drawing { hems: List<Hem> = [] } where hems.size <= most_curtains
+Drawing is Json
+
+live saved = storage.slot("drawing", Drawing {}, on.outside_change: take_up_saved())
+
 pub var sky = Sky {}
+var history = undo.History<List<Hem>>.new(max_steps: 100)
 
 // Milliseconds of the night so far, which set the shimmer of the rays.
 pub var time = 0
 
-pub live hems = @sky.hems()
+pub live count = @sky.curtains.size
+pub live can_undo = @history.can_undo()
+pub live can_redo = @history.can_redo()
 
-pub fn hang(hem: Hem) { @sky.hang(@hems + [hem]) }
+pub fn begin() { take_up_saved() }
+
+// This tab's history no longer applies, and Undo would erase another tab's work.
+fn take_up_saved() {
+  @sky.hang(@saved.value.hems)
+  @history.clear()
+}
+
+fn show(hems: [Hem]) {
+  @sky.hang(hems)
+  @saved.set(Drawing { hems })
+}
+
+// Makes a change that can be undone.
+fn redraw(hems: [Hem]) {
+  if hems == @sky.hems() { return }
+  @history.record(@sky.hems())
+  show(hems)
+}
+
+// Whether there's room for another curtain. If there isn't, this says so.
+pub fn check_for_room() -> Bool {
+  if @count < most_curtains { return true }
+  toasts.show("The sky holds {most_curtains} curtains. Erase one to make room.")
+  false
+}
+
+pub fn hang(hem: Hem) {
+  if check_for_room() { redraw(@sky.hems() + [hem]) }
+}
 
 pub fn take_down(near: Point) {
   position = @sky.nearest(near) else return
-  var rest = copy @hems
-  _ = rest.remove(position)
-  @sky.hang(rest)
+  var hems = @sky.hems()
+  _ = hems.remove(position)
+  redraw(hems)
+}
+
+pub fn clear() { redraw([]) }
+
+pub fn step_back() {
+  var hems = @sky.hems()
+  if @history.undo(edit hems) { show(hems) }
+}
+
+pub fn step_forward() {
+  var hems = @sky.hems()
+  if @history.redo(edit hems) { show(hems) }
 }
 
 pub fn blow(flick: Flick) {
-  if @hems.is_empty() {
+  if @count == 0 {
     toasts.show("The wind needs a curtain to stir. Draw one first.")
   }
 

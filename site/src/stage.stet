@@ -17,6 +17,7 @@ var lens = Lens { width: 1280, height: 800 }
 fn animate(canvas: HTMLCanvasElement) {
   pen = canvas.get_context("2d", alpha: false) else return
   var painter = studio.open_studio(lens_for(canvas))
+  night.begin()
   var last_time = frame_time(await Window.next_frame())
   loop {
     now = frame_time(await Window.next_frame())
@@ -61,7 +62,7 @@ pub view Stage() {
   <canvas
     class="sky with-{hand.tool.name}"
     role="img"
-    aria-label="A night sky with {night.sky.curtains.size.with_noun("curtain", "curtains")} of light"
+    aria-label="A night sky with {night.count.with_noun("curtain", "curtains")} of light"
     on.mount={await animate(element)}
     on.pointerdown={hand.press(event, point_of(event))}
     on.pointermove={hand.move(event, point_of(event))}

@@ -2,6 +2,7 @@
 import icons { Icon }
 import ./exposure
 import ./hand { Tool }
+import ./night
 
 pub view Toolbar() {
   <footer class="dock">
@@ -16,6 +17,16 @@ pub view Toolbar() {
         }
       </div>
       <ShutterButton/>
+      <div class="cluster">
+        <button class="plain tool" disabled={not night.can_undo} on.click={night.step_back()}>
+          <Icon name={icons.undo_2}/>
+          "Undo"
+        </button>
+        <button class="plain tool" disabled={night.count == 0} on.click={night.clear()}>
+          <Icon name={icons.moon}/>
+          "Clear"
+        </button>
+      </div>
     </div>
   </footer>
 }

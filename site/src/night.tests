@@ -1,0 +1,63 @@
+import test_tabs { open_tab, wait }
+import ./watcher { curtain_count, draw_level, has_hem_at, open_night, sweep }
+
+with test_tabs
+
+test "Undo takes back a curtain, an erasure and a clearing, in turn" {
+  tab = open_night()
+  expect tab.is_disabled("Undo") and tab.is_disabled("Clear")
+  draw_level(tab, 120.0)
+  draw_level(tab, 320.0)
+  tab.click("Erase")
+  sweep(tab, [(400.0, 120.0)])
+  tab.click("Clear")
+  for expected in [0, 1, 2] {
+    expect curtain_count(tab) == expected
+    tab.click("Undo")
+  }
+
+  wait(100ms)
+  expect has_hem_at(tab, 400.0, 120.0) and not has_hem_at(tab, 400.0, 320.0)
+}
+
+test "the sky is still there after a reload" {
+  tab = open_night()
+  draw_level(tab, 280.0)
+  tab.reload()
+  wait(300ms)
+  expect curtain_count(tab) == 1 and has_hem_at(tab, 400.0, 280.0)
+}
+
+test "a full sky refuses another curtain, and loses none" {
+  set_time_limit(120s)
+  tab = open_night()
+  for i in 0..12 {
+    sweep(tab, [(60.0 * F64(i) + 20.0, 150.0), (60.0 * F64(i) + 70.0, 150.0)])
+  }
+
+  draw_level(tab, 320.0)
+  expect tab.is_visible("The sky holds 12 curtains. Erase one to make room.")
+  expect curtain_count(tab) == 12 and not has_hem_at(tab, 400.0, 320.0)
+}
+
+test "two tabs share one sky, and neither can undo the other's work" {
+  first = open_night()
+  draw_level(first, 120.0)
+  second = open_tab("/")
+  second.resize(800, 600)
+  second.set_frame_rate(10)
+  wait(300ms)
+  draw_level(second, 320.0)
+  expect curtain_count(first) == 2 and curtain_count(second) == 2
+  expect first.is_disabled("Undo") and second.is_enabled("Undo")
+}
+
+test "a saved sky that has been damaged doesn't stop the page" {
+  tab = open_night()
+  tab.store(:local, "drawing", `{"hems":[{"points":[{"x":0,"y":0}]}]}`)
+  tab.reload()
+  wait(300ms)
+  before = curtain_count(tab)
+  draw_level(tab, 280.0)
+  expect curtain_count(tab) == before + 1
+}

@@ -32,7 +32,7 @@ main {
   display: flex;
   align-items: center;
   justify-content: space-between;
-  padding: 0.75rem 1rem 0 1.5rem;
+  padding: 1rem 1.1rem 0 1.6rem;
   pointer-events: none;
   user-select: none;
 }

@@ -3,12 +3,15 @@ import json { Json }
 import storage
 import extra/undo
 import widgets/toasts
+import ./rules/forms { Form }
 import ./rules/gust { Flick }
 import ./rules/hem { Hem, Point }
 import ./rules/sky { Sky }
 
 // More than this would be slow to paint, and would add up to a white sky.
 const most_curtains = 12
+
+const opening_seed = 9
 
 // What the watcher has drawn, which is kept for the next visit.
 data Drawing { hems: List<Hem> = [] } where hems.size <= most_curtains
@@ -19,6 +22,9 @@ live saved = storage.slot("drawing", Drawing {}, on.outside_change: take_up_save
 pub var sky = Sky {}
 var history = undo.History<List<Hem>>.new(max_steps: 100)
 
+// The form of the last sky that the page drew by itself.
+var form = Form.river
+
 // Milliseconds of the night so far, which set the shimmer of the rays.
 pub var time = 0
 
@@ -26,7 +32,12 @@ pub live count = @sky.curtains.size
 pub live can_undo = @history.can_undo()
 pub live can_redo = @history.can_redo()
 
-pub fn begin() { take_up_saved() }
+// A first visit opens on an aurora that's already up. `half_width` is the view's, in sky units.
+pub fn begin(half_width: F64) {
+  if @saved.found is not none { return take_up_saved() }
+  @sky.hang(forms.compose(@form, opening_seed, half_width))
+  blow_from_start()
+}
 
 // This tab's history no longer applies, and Undo would erase another tab's work.
 fn take_up_saved() {
@@ -65,6 +76,21 @@ pub fn take_down(near: Point) {
 }
 
 pub fn clear() { redraw([]) }
+
+pub fn surprise(half_width: F64) {
+  @form = Form.all[(Int(@form) + 1) % Form.all.size]
+  redraw(forms.compose(@form, Random.below(1_000_000), half_width))
+  blow_from_start()
+}
+
+fn blow_from_start() {
+  points = @sky.curtains[0].hem.points
+  blow_along(points, points.size / 4)
+}
+
+fn blow_along(points: [Point], position: Int) {
+  @sky.blow(Flick { ..Flick.between(points[position], points[position + 1], 0.0), strength: 55 })
+}
 
 pub fn step_back() {
   var hems = @sky.hems()

@@ -1,5 +1,5 @@
 import test_tabs { open_tab, wait }
-import ./watcher { curtain_count, draw_level, has_hem_at, open_night, sweep }
+import ./watcher { curtain_count, draw_level, has_hem_at, open_first_visit, open_night, sweep }
 
 with test_tabs
 
@@ -60,4 +60,23 @@ test "a saved sky that has been damaged doesn't stop the page" {
   before = curtain_count(tab)
   draw_level(tab, 280.0)
   expect curtain_count(tab) == before + 1
+}
+
+test "a first visit opens on an aurora, but a sky that was cleared stays dark" {
+  tab = open_first_visit()
+  expect curtain_count(tab) == 2
+  tab.click("Clear")
+  tab.reload()
+  wait(300ms)
+  expect curtain_count(tab) == 0
+}
+
+test "a surprise replaces the sky, and Undo brings back what was drawn" {
+  tab = open_night()
+  draw_level(tab, 280.0)
+  tab.click("Surprise")
+  expect curtain_count(tab) == 2
+  tab.click("Undo")
+  wait(100ms)
+  expect curtain_count(tab) == 1 and has_hem_at(tab, 400.0, 280.0)
 }

@@ -12,12 +12,13 @@ import ./studio { Scene }
 
 const most_pixels = 1_100_000.0
 
-var lens = Lens { width: 1280, height: 800 }
+pub var lens = Lens { width: 1280, height: 800 }
 
 fn animate(canvas: HTMLCanvasElement) {
   pen = canvas.get_context("2d", alpha: false) else return
-  var painter = studio.open_studio(lens_for(canvas))
-  night.begin()
+  @lens = lens_for(canvas)
+  var painter = studio.open_studio(@lens)
+  night.begin(@lens.half_width())
   var last_time = frame_time(await Window.next_frame())
   loop {
     now = frame_time(await Window.next_frame())

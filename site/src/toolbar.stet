@@ -3,6 +3,7 @@ import icons { Icon }
 import ./exposure
 import ./hand { Tool }
 import ./night
+import ./stage
 
 pub view Toolbar() {
   <footer class="dock">
@@ -25,6 +26,10 @@ pub view Toolbar() {
         <button class="plain tool" disabled={night.count == 0} on.click={night.clear()}>
           <Icon name={icons.moon}/>
           "Clear"
+        </button>
+        <button class="plain tool" on.click={night.surprise(stage.lens.half_width())}>
+          <Icon name={icons.sparkles}/>
+          "Surprise"
         </button>
       </div>
     </div>

@@ -3,9 +3,17 @@ import test_tabs { BrowserTab, TestColor, css, open_blank_tab, wait }
 
 pub fn sky() -> Text { css("canvas.sky") }
 
-// The horizon of this window is at y = 408.
+pub fn open_first_visit() -> BrowserTab { visit_in(open_blank_tab()) }
+
+// Opens the page on an empty sky.
 pub fn open_night() -> BrowserTab {
   tab = open_blank_tab()
+  tab.store(:local, "drawing", `{"hems":[]}`)
+  visit_in(tab)
+}
+
+// The horizon of this window is at y = 408.
+fn visit_in(tab: BrowserTab) -> BrowserTab {
   tab.resize(800, 600)
   tab.set_frame_rate(10)
   tab.visit("/")

@@ -7,8 +7,8 @@ import ./lens { Lens, cell_size, narrowing }
 import ./pixel { Pixel, blend, pixel_of, share_of }
 
 const nitrogen_color = rgb(0.4, 0.02, 0.34)
-const green_color = rgb(0.055, 0.66, 0.16)
-const red_color = rgb(0.075, 0.003, 0.017)
+const green_color = rgb(0.05, 0.58, 0.145)
+const red_color = rgb(0.066, 0.003, 0.016)
 
 const night_overhead = rgb(0.0006, 0.0012, 0.006)
 const night_at_horizon = rgb(0.004, 0.014, 0.034)
@@ -123,7 +123,7 @@ pub fn Halo.skylight(self, lens: Lens) -> List<Pixel> {
     position = F32(lens.column_of(lens.place_of(F64(x), F64(lens.horizon())))) / F32(@scale)
     left = position.to_int_clamped(0, overhead.size - 2)
     local = overhead[left].mix(overhead[left + 1], position - F32(left))
-    pixel_of(starlit_snow + local * 4.0 + everywhere * 5.0)
+    pixel_of(starlit_snow + local * 5.0 + everywhere * 5.0)
   })
 }
 

@@ -37,6 +37,20 @@ main {
   user-select: none;
 }
 
+.masthead nav {
+  display: flex;
+  flex: none;
+  border: 1px solid var(--glass-edge);
+  border-radius: 0.9rem;
+  background: var(--glass);
+  pointer-events: auto;
+}
+
+.masthead button {
+  padding-inline: 0.65rem;
+  border-radius: 0.85rem;
+}
+
 h1 {
   margin: 0;
   font-size: 1.3rem;

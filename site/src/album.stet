@@ -1,27 +1,102 @@
-// The photos that the watcher has taken.
+// The photos that the watcher has taken, which the browser keeps between visits.
 import browser
+import storage
+import widgets/dialog
 import widgets/toasts
 import ./rules/camera { Frame, Photo, Span }
 
-// A photo as a PNG file. Its `id` is the time at which it was taken, in milliseconds.
-pub data Print { key id: Int, span: Span, file: File }
+const folder = "photo/"
+
+// A photo as a PNG file. `taken` is in milliseconds since 1970.
+pub data Print { key taken: Int, span: Span, file: File }
+
+var kept: List<Print> = []
+
+// These couldn't be stored, and last only until the page is closed.
+var loose: List<Print> = []
 
 // The print that has just come out of the camera, until it's put away.
-pub var latest: Print? = none
+var just_taken: Int? = none
+
+// Whether the album is open, and at which print.
+pub var is_open = false
+var chosen: Int? = none
+
+pub live prints = (@kept + @loose).sorted_by(print => -print.taken)
+pub live latest = @prints.first_where(print => print.taken == @just_taken)
+pub live showing = @prints.first_where(print => print.taken == @chosen) else @prints.first()
+
+live other_tabs = storage.watch(folder, on.outside_change: reload())
+
+task load_at_start { await load() }
+
+action reload() {
+  restart if running
+
+  await load()
+}
+
+fn load() {
+  files = await Storage.files(folder) else return
+  @kept = files.filter_map(((key, file)) => print_from(key, file))
+}
+
+// A print's figures are in its key, so that one write stores all of it.
+fn Print.storage_key(self) -> Text { "{folder}{@taken}-{@span.frames}-{@span.milliseconds}" }
+
+fn print_from(key: Str, file: File) -> Print? {
+  figures = (try key.strip_prefix(folder)).split('-').list().filter_map(part => part.to_int())
+  [taken, frames, milliseconds] = figures else return none
+  span = Span { frames: try Size.of(frames), milliseconds: try Size.of(milliseconds) }
+  Print { taken, span, file }
+}
 
 pub action add(photo: Photo) {
   queue if running
 
-  taken = Clock.now()
-  file = await png_of(photo.picture, file_name(taken)) else {
+  now = Clock.now()
+  file = await png_of(photo.picture, file_name(now)) else {
     toasts.show("This browser couldn’t make a picture of that exposure.", kind: :error)
     return
   }
 
-  @latest = Print { id: taken.ms(), span: photo.span, file }
+  print = Print { taken: now.ms(), span: photo.span, file }
+  if await Storage.set_file(print.storage_key(), file) {
+    await load()
+  } else {
+    @loose.push(print)
+    toasts.show("This browser couldn’t keep that photo. Save it before you leave.", kind: :warning)
+  }
+
+  @just_taken = print.taken
 }
 
-pub fn put_away() { @latest = none }
+pub action delete(print: Print) {
+  skip if running
+
+  if not await dialog.confirm("Delete this photo?", accept: "Delete", is_destructive: true) {
+    return
+  }
+
+  if @loose.any(other => other.taken == print.taken) {
+    @loose.retain(other => other.taken != print.taken)
+  } else if await Storage.set_file(print.storage_key(), none) {
+    await load()
+  } else {
+    toasts.show("That photo couldn’t be deleted.", kind: :error)
+  }
+}
+
+pub fn open() {
+  (@is_open, @chosen) = (true, none)
+  put_away()
+}
+
+pub fn close() { @is_open = false }
+
+pub fn choose(print: Print) { @chosen = print.taken }
+
+pub fn put_away() { @just_taken = none }
 
 // Such as "aurora-2027-03-01-090002.png", in UTC.
 fn file_name(taken: Moment) -> Text {

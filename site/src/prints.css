@@ -10,15 +10,22 @@
   animation: develop 0.6s ease-out;
 }
 
-.latest img {
+.thumbnail {
   display: block;
   width: 100%;
-  max-height: 24vh;
+  padding: 0;
+  overflow: hidden;
   border-radius: 0.5rem;
+}
+
+.thumbnail img {
+  display: block;
+  width: 100%;
+  max-height: 22vh;
   object-fit: cover;
 }
 
-footer {
+.legend {
   display: flex;
   align-items: center;
   gap: 0.3rem;
@@ -30,6 +37,40 @@ footer {
   padding-left: 0.25rem;
   color: var(--dim-starlight);
   font-size: 0.8rem;
+}
+
+.album {
+  width: min(60rem, 100vw - 1.5rem);
+  max-width: none;
+  padding: 0.75rem 1rem 1rem;
+}
+
+.album > * { margin-block: 0.5rem 0 }
+.album > header { margin: 0 }
+
+.enlargement {
+  display: block;
+  max-width: 100%;
+  max-height: max(100dvh - 17rem, 9rem);
+  margin-inline: auto;
+  border-radius: 0.5rem;
+}
+
+.strip {
+  display: flex;
+  gap: 0.5rem;
+  padding: 0.25rem;
+  overflow-x: auto;
+}
+
+.strip .thumbnail { flex: none; width: 5.5rem; opacity: 0.65 }
+.strip .thumbnail img { height: 3.4rem }
+.strip [aria-pressed="true"] { box-shadow: 0 0 0 2px var(--aurora); opacity: 1 }
+
+.nothing {
+  padding: 3rem 1rem;
+  color: var(--dim-starlight);
+  text-align: center;
 }
 
 @keyframes develop {

@@ -1,21 +1,69 @@
 // How photos are shown.
 import icons { Icon }
+import widgets/dialog
 import ./album { Print }
 import ./exposure
 
 pub view LatestPrint() {
   print = album.latest else return
 
-  <aside class="latest" key={print.id} aria-label="Your latest photo">
-    <img file={print.file} alt="A long exposure of the aurora"/>
-    <footer>
+  <aside class="latest" key={print.taken} aria-label="Your latest photo">
+    <button class="plain thumbnail" on.click={album.open()}>
+      <img file={print.file} alt="See it in the album"/>
+    </button>
+    <div class="legend">
       <span class="caption" role="status">{exposure.describe(print.span)}</span>
       <SaveButton print={print}/>
       <button class="ghost icon small" aria-label="Put away" on.click={album.put_away()}>
         <Icon name={icons.x}/>
       </button>
-    </footer>
+    </div>
   </aside>
+}
+
+pub view Album() {
+  <dialog.Dialog class="album" aria-label="Album" on.close={album.close()}>
+    <header>
+      <h2>"Album"</h2>
+      <button class="ghost icon" aria-label="Close" on.click={album.close()}>
+        <Icon name={icons.x}/>
+      </button>
+    </header>
+    if album.showing is some(print) {
+      <Enlargement print={print}/>
+      <Strip showing={print.taken}/>
+    } else {
+      <p class="nothing">
+        "No photos yet. Hold the shutter for a few seconds, and your exposure will be here."
+      </p>
+    }
+  </dialog.Dialog>
+}
+
+view Enlargement(print: Print) {
+  <img class="enlargement" file={print.file} alt="A long exposure of the aurora over the lake"/>
+  <div class="legend">
+    <span class="caption">{exposure.describe(print.span)}</span>
+    <button class="ghost small" aria-label="Delete photo" on.click={album.delete(print)}>
+      <Icon name={icons.trash_2}/>
+      "Delete"
+    </button>
+    <SaveButton print={print}/>
+  </div>
+}
+
+view Strip(showing: Int) {
+  <div class="strip" role="group" aria-label="Photos, newest first">
+    for print in album.prints {
+      <button
+        class="plain thumbnail"
+        aria-pressed={print.taken == showing}
+        on.click={album.choose(print)}
+      >
+        <img file={print.file} alt={exposure.describe(print.span)} loading="lazy"/>
+      </button>
+    }
+  </div>
 }
 
 view SaveButton(print: Print) {

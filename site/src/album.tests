@@ -1,0 +1,79 @@
+import test_tabs { BrowserTab, becomes_true, css, open_tab, wait }
+import ./png_reader { read_png }
+import ./watcher { draw_level, is_green, open_night }
+
+with test_tabs
+
+fn expose(tab: BrowserTab, time: Duration) {
+  tab.click("Shutter")
+  wait(time)
+  tab.click("Shutter")
+  wait(300ms)
+}
+
+fn shown_caption(tab: BrowserTab) -> List<Text> { tab.texts(css(".album .caption")) }
+
+test "an empty album says how to take a photo" {
+  tab = open_night()
+  tab.click("Album")
+  expect tab.has_text(css(".album"), "No photos yet.")
+  tab.click("Close")
+  expect tab.count(css(".album")) == 0
+}
+
+test "photos outlast a reload, and Save gives the one that's chosen" {
+  set_time_limit(120s)
+  tab = open_night()
+  draw_level(tab, 280.0)
+  expose(tab, 400ms)
+  tab.click("Clear")
+  expose(tab, 700ms)
+  tab.reload()
+  wait(300ms)
+  expect tab.texts("Album") == ["2"]
+  tab.click("Album")
+  expect shown_caption(tab) == ["0.7 s · 7 frames"]
+  tab.click("Save")
+  tab.click("0.4 s · 4 frames")
+  expect shown_caption(tab) == ["0.4 s · 4 frames"]
+  tab.click("Save")
+  expect tab.downloads().map(file => is_green(read_png(file.body).color_at(400, 274)))
+    == [false, true]
+  expect tab.downloads()
+    .all(file => file.name.starts_with("aurora-") and file.name.ends_with(".png"))
+}
+
+test "a photo is deleted only after a yes, and stays deleted" {
+  set_time_limit(120s)
+  tab = open_night()
+  expose(tab, 400ms)
+  expose(tab, 700ms)
+  tab.click("See it in the album")
+  tab.click("Delete photo")
+  tab.click("Cancel")
+  expect shown_caption(tab) == ["0.7 s · 7 frames"]
+  tab.click("Delete photo")
+  tab.click(css(".confirm button", text: "Delete"))
+  expect shown_caption(tab) == ["0.4 s · 4 frames"]
+  tab.reload()
+  wait(300ms)
+  expect tab.texts("Album") == ["1"]
+}
+
+test "a photo that can't be stored can still be saved" {
+  tab = open_night()
+  tab.set_storage_full(true)
+  expose(tab, 400ms)
+  expect tab.is_visible("This browser couldn’t keep that photo. Save it before you leave.")
+  tab.click("Save")
+  expect tab.downloads().size == 1
+}
+
+test "a photo from another tab turns up in this one's album" {
+  first = open_night()
+  second = open_tab("/")
+  second.resize(400, 300)
+  second.set_frame_rate(10)
+  expose(first, 400ms)
+  expect becomes_true(1s, () => second.texts("Album") == ["1"])
+}

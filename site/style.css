@@ -51,6 +51,8 @@ main {
   border-radius: 0.85rem;
 }
 
+.masthead [aria-pressed="true"] { color: var(--aurora) }
+
 h1 {
   margin: 0;
   font-size: 1.3rem;
@@ -61,3 +63,8 @@ h1 {
 }
 
 .toasts { --toasts-inset: 4rem 1rem auto auto }
+
+@media (max-width: 480px) {
+  .masthead { padding: 0.75rem 0.75rem 0 1rem }
+  h1 { font-size: 1.05rem }
+}

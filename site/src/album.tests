@@ -1,15 +1,8 @@
 import test_tabs { BrowserTab, becomes_true, css, open_tab, wait }
 import ./png_reader { read_png }
-import ./watcher { draw_level, is_green, open_night }
+import ./watcher { draw_level, expose, is_green, open_night }
 
 with test_tabs
-
-fn expose(tab: BrowserTab, time: Duration) {
-  tab.click("Shutter")
-  wait(time)
-  tab.click("Shutter")
-  wait(300ms)
-}
 
 fn shown_caption(tab: BrowserTab) -> List<Text> { tab.texts(css(".album .caption")) }
 

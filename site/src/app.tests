@@ -1,6 +1,6 @@
 import test_tabs { wait }
 import ./watcher {
-  curtain_count, draw_level, has_hem_at, is_green, open_night, sky, start_sweep, sweep,
+  curtain_count, draw_level, has_hem_at, is_green, open_night, sky, snapshot, start_sweep, sweep,
 }
 
 with test_tabs
@@ -61,4 +61,43 @@ test "the lake reflects a curtain, more dimly, and only beneath it" {
   reflection = tab.color_at(sky(), 250.0, 510.0)
   expect is_green(reflection) and reflection.g < tab.color_at(sky(), 250.0, 274.0).g
   expect not is_green(tab.color_at(sky(), 550.0, 510.0))
+}
+
+test "curtains drawn in the other order give the very same picture" {
+  set_time_limit(120s)
+  tab = open_night()
+  tab.click("Still the night")
+  one = [(150.0, 300.0), (500.0, 200.0), (400.0, 160.0)]
+  other = [(650.0, 320.0), (200.0, 180.0)]
+  sweep(tab, one)
+  alone = snapshot(tab)
+  sweep(tab, other)
+  together = snapshot(tab)
+  tab.click("Clear")
+  sweep(tab, other)
+  sweep(tab, one)
+  expect snapshot(tab) == together and together != alone
+}
+
+test "after a gust, a still night is pixel for pixel as it was, and a moving one isn't" {
+  set_time_limit(120s)
+  tab = open_night()
+  tab.click("Still the night")
+  draw_level(tab, 280.0)
+  before = snapshot(tab)
+  tab.click("Wind")
+  sweep(tab, [(250.0, 280.0), (400.0, 280.0)])
+  expect snapshot(tab) != before
+  wait(7s)
+  expect snapshot(tab) == before
+  tab.click("Still the night")
+  expect snapshot(tab) != before
+}
+
+test "the night starts still for someone who asks for less motion" {
+  tab = open_night()
+  expect tab.attribute("Still the night", "aria-pressed") == "false"
+  tab.set_reduced_motion(true)
+  tab.reload()
+  expect tab.attribute("Still the night", "aria-pressed") == "true"
 }

@@ -4,10 +4,10 @@ import ./night
 import ./rules/gust { Flick }
 import ./rules/hem { Hem, Point, Stroke }
 
-pub table Tool | label: Str | key: Str | hint: Str {
-  draw         | "Draw"     | "d"      | "Sweep a line across the sky. Double back to make a fold."
-  wind         | "Wind"     | "w"      | "Flick along a curtain’s hem to send curls down it."
-  erase        | "Erase"    | "e"      | "Press near a curtain to take it down."
+pub table Tool | label: Str | hint: Str {
+  draw         | "Draw"     | "Sweep a line across the sky. Double back to make a fold."
+  wind         | "Wind"     | "Flick along a curtain’s hem to send curls down it."
+  erase        | "Erase"    | "Press near a curtain to take it down."
 }
 
 // A gesture keeps the tool that it began with, even if a key picks another meanwhile.

@@ -25,8 +25,10 @@ var history = undo.History<List<Hem>>.new(max_steps: 100)
 // The form of the last sky that the page drew by itself.
 var form = Form.river
 
-// Milliseconds of the night so far, which set the shimmer of the rays.
+// Milliseconds of the night so far, which move the rays' shimmer, the stars and the ripples. They
+// don't pass while the night is still, though a gust still runs its course.
 pub var time = 0
+pub var is_still = Window.matches_media("(prefers-reduced-motion: reduce)")
 
 pub live count = @sky.curtains.size
 pub live can_undo = @history.can_undo()
@@ -36,7 +38,7 @@ pub live can_redo = @history.can_redo()
 pub fn begin(half_width: F64) {
   if @saved.found is not none { return take_up_saved() }
   @sky.hang(forms.compose(@form, opening_seed, half_width))
-  blow_from_start()
+  welcome_breeze()
 }
 
 // This tab's history no longer applies, and Undo would erase another tab's work.
@@ -80,16 +82,7 @@ pub fn clear() { redraw([]) }
 pub fn surprise(half_width: F64) {
   @form = Form.all[(Int(@form) + 1) % Form.all.size]
   redraw(forms.compose(@form, Random.below(1_000_000), half_width))
-  blow_from_start()
-}
-
-fn blow_from_start() {
-  points = @sky.curtains[0].hem.points
-  blow_along(points, points.size / 4)
-}
-
-fn blow_along(points: [Point], position: Int) {
-  @sky.blow(Flick { ..Flick.between(points[position], points[position + 1], 0.0), strength: 55 })
+  welcome_breeze()
 }
 
 pub fn step_back() {
@@ -103,14 +96,41 @@ pub fn step_forward() {
 }
 
 pub fn blow(flick: Flick) {
+  if check_for_curtain() { @sky.blow(flick) }
+}
+
+pub fn blow_somewhere() {
+  if not check_for_curtain() { return }
+  points = @sky.curtains[Random.below(@count)].hem.points
+  position = Random.below(points.size)
+
+  // The gust heads for the far end, to give it room.
+  toward = points[if position < points.size / 2 { position + 1 } else { position - 1 }]
+  @sky.blow(breeze(points[position], toward))
+}
+
+// A sky that the page draws arrives with a gust, unless the watcher has asked for stillness.
+fn welcome_breeze() {
+  if @is_still { return }
+  points = @sky.curtains[0].hem.points
+  @sky.blow(breeze(points[points.size / 4], points[points.size / 4 + 1]))
+}
+
+fn breeze(at: Point, toward: Point) -> Flick {
+  Flick { ..Flick.between(at, toward, 0.0), strength: 55 }
+}
+
+fn check_for_curtain() -> Bool {
   if @count == 0 {
     toasts.show("The wind needs a curtain to stir. Draw one first.")
   }
 
-  @sky.blow(flick)
+  @count > 0
 }
 
+pub fn toggle_stillness() { @is_still = not @is_still }
+
 pub fn advance(elapsed: Size) {
-  @time += elapsed
+  if not @is_still { @time += elapsed }
   if not @sky.is_calm() { @sky.advance(elapsed) }
 }

@@ -53,3 +53,19 @@ pub fn curtain_count(tab: BrowserTab) -> Int {
 pub fn is_stirred(tab: BrowserTab, y: F64) -> Bool {
   any step in 0..9 { not has_hem_at(tab, 200.0 + 50.0 * F64(step), y) }
 }
+
+// Holds the shutter open by clicking it twice.
+pub fn expose(tab: BrowserTab, time: Duration) {
+  tab.click("Shutter")
+  wait(time)
+  tab.click("Shutter")
+  wait(300ms)
+}
+
+// The whole picture, as the file of a one-frame exposure.
+pub fn snapshot(tab: BrowserTab) -> List<u8> {
+  expose(tab, 100ms)
+  tab.click("Save")
+  tab.click("Put away")
+  (tab.downloads().last() else panic("nothing was saved")).body
+}

@@ -1,0 +1,69 @@
+// The keyboard.
+import widgets/shortcuts { Command }
+import ./album
+import ./exposure
+import ./guide
+import ./hand { Tool }
+import ./night
+import ./stage
+
+pub type Action =
+  | pick(Tool)
+  | gust
+  | surprise
+  | undo
+  | redo
+  | clear
+  | still
+  | album
+  | guide
+  | cancel
+
+pub const commands: List<Command<Action>> = [
+  Command { id: :pick(:draw), label: "Draw", keys: "d" },
+  Command { id: :pick(:wind), label: "Wind", keys: "w" },
+  Command { id: :pick(:erase), label: "Erase", keys: "e" },
+  Command { id: :gust, label: "Send a gust somewhere", keys: "g" },
+  Command { id: :surprise, label: "Surprise me with a new sky", keys: "n" },
+  Command { id: :clear, label: "Clear the sky", keys: "c" },
+  Command { id: :undo, label: "Undo", keys: "mod+z" },
+  Command { id: :redo, label: "Redo", keys: "mod+shift+z" },
+  Command { id: :cancel, label: "Drop a stroke midway", keys: "escape" },
+  Command { id: :still, label: "Still the night", keys: "p" },
+  Command { id: :album, label: "Album", keys: "a" },
+  Command { id: :guide, label: "This guide", keys: "?" },
+]
+
+var listener = shortcuts.Listener()
+
+pub fn press(event: KeyEvent) {
+  // The shutter's key is held and not just pressed, so it can't be one of the commands.
+  if is_shutter(event) and not (event.ctrl or event.meta or event.alt) {
+    if not event.repeat { exposure.press(:key, event.time_stamp) }
+    return
+  }
+
+  command = @listener.press(event, commands) else return
+  if not event.repeat or command is :undo | :redo { run(command) }
+}
+
+pub fn release(event: KeyEvent) {
+  if is_shutter(event) { exposure.release(:key, event.time_stamp) }
+}
+
+fn is_shutter(event: KeyEvent) -> Bool { event.key is "s" | "S" }
+
+fn run(command: Action) {
+  match command {
+    :pick(tool) => hand.pick(tool)
+    :gust => night.blow_somewhere()
+    :surprise => night.surprise(stage.lens.half_width())
+    :undo => night.step_back()
+    :redo => night.step_forward()
+    :clear => night.clear()
+    :still => night.toggle_stillness()
+    :album => album.open()
+    :guide => guide.open()
+    :cancel => hand.cancel()
+  }
+}

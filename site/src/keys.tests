@@ -1,0 +1,65 @@
+import test_tabs { css, role, wait }
+import ./watcher {
+  curtain_count, draw_level, has_hem_at, is_stirred, open_night, start_sweep, sweep,
+}
+
+with test_tabs
+
+test "holding S exposes, through key repeats and a flick of the wind" {
+  tab = open_night()
+  draw_level(tab, 280.0)
+  tab.press("w")
+  tab.key_down("s")
+  wait(300ms)
+  tab.key_repeat("s")
+  sweep(tab, [(250.0, 280.0), (400.0, 280.0)])
+  wait(500ms)
+  tab.key_up("s")
+  wait(300ms)
+  expect tab.texts(css(".latest .caption")) == ["1.0 s · 10 frames"]
+  expect is_stirred(tab, 280.0)
+}
+
+test "letting go of S closes the shutter even if a dialog has opened" {
+  tab = open_night()
+  tab.key_down("s")
+  wait(400ms)
+  tab.press("a")
+  tab.key_up("s")
+  wait(300ms)
+  expect tab.texts(css(".album .caption")) == ["0.4 s · 4 frames"]
+}
+
+test "Escape drops a stroke, and a change of tool doesn't" {
+  tab = open_night()
+  start_sweep(tab, [(150.0, 280.0), (650.0, 280.0)])
+  tab.press("escape")
+  tab.pointer_up()
+  expect curtain_count(tab) == 0
+  start_sweep(tab, [(150.0, 280.0), (650.0, 280.0)])
+  tab.press("e")
+  tab.pointer_up()
+  expect curtain_count(tab) == 1 and tab.attribute("Erase", "aria-pressed") == "true"
+}
+
+test "the keyboard alone can fill the sky, clear it, undo and redo" {
+  tab = open_night()
+  tab.press("g")
+  expect tab.is_visible("The wind needs a curtain to stir. Draw one first.")
+  for (key, count) in [("n", 2), ("c", 0), ("ctrl+z", 2), ("ctrl+shift+z", 0)] {
+    tab.press(key)
+    expect curtain_count(tab) == count
+  }
+
+  tab.press("?")
+  expect tab.has_text(role(:dialog, "Guide"), "Send a gust somewhere")
+}
+
+test "G sends a gust" {
+  tab = open_night()
+  draw_level(tab, 280.0)
+  expect has_hem_at(tab, 400.0, 280.0)
+  tab.press("g")
+  wait(1500ms)
+  expect is_stirred(tab, 280.0)
+}

@@ -4,7 +4,7 @@ import shading { Rgb, rgb }
 import ../rules/gas { Gas }
 import ../rules/light { Grid, Light, Plane, unit }
 import ./lens { Lens, cell_size, narrowing }
-import ./pixel { Pixel, blend, pixel_of, share_of }
+import ./pixel { Pixel, blend, blend_rows, pixel_of, share_of }
 
 const nitrogen_color = rgb(0.4, 0.02, 0.34)
 const green_color = rgb(0.05, 0.58, 0.145)
@@ -42,7 +42,7 @@ fn layer_of(plane: Plane, gas: Gas, lens: Lens) -> Layer {
   layer
 }
 
-fn seep(edit from: [F32], edit into: [F32], share: F32) {
+simd fn seep(edit from: [F32], edit into: [F32], share: F32) {
   require from.size == into.size
 
   // The tiny term keeps a long tail from becoming so small that the processor slows down on it.
@@ -137,16 +137,29 @@ fn mean(colors: [Rgb]) -> Rgb {
 fn Glow.shade(self, halo: Halo) -> List<Pixel> {
   var cells = List<Pixel>.filled(@grid.columns * @grid.rows, 0)
   var backdrop = List.filled(@grid.rows, shading.black)
+  var column = List<Pixel>.filled(@grid.rows, 0)
   for x in 0..@grid.columns {
     halo.fill_column(x, edit backdrop)
-    (nitrogen, green, red) = (@nitrogen[x], @green[x], @red[x])
-    for y in 0..@grid.rows {
-      aurora = color_of(nitrogen[y], green[y], red[y])
-      cells[y * @grid.columns + x] = pixel_of(aurora + backdrop[y])
-    }
+    shade_column(@nitrogen[x], @green[x], @red[x], backdrop, edit column)
+    for y, pixel in column { cells[y * @grid.columns + x] = pixel }
   }
 
   cells
+}
+
+simd fn shade_column(
+  nitrogen: [F32],
+  green: [F32],
+  red: [F32],
+  backdrop: [Rgb],
+  edit into: [Pixel],
+) {
+  require nitrogen.size == into.size, green.size == into.size, red.size == into.size
+  require backdrop.size == into.size
+
+  for y in 0..into.size {
+    into[y] = pixel_of(color_of(nitrogen[y], green[y], red[y]) + backdrop[y])
+  }
 }
 
 // Paints each row of `pixels` that's above the horizon, drawing the grid's fan together as it

@@ -6,12 +6,18 @@ import ./pixel { Pixel, blend, share_of }
 const deep_water: Pixel = 0xff0c_0602
 
 // The ripples are worked out at points this many pixels apart, and blended between them.
-const ripple_step = 16
+const ripple_step = 32
 
 pub fn paint(lens: Lens, seconds: F64, edit pixels: [Pixel]) {
   shore = lens.horizon() * lens.width
   for row in 0..lens.height - lens.horizon() {
-    paint_row(row, lens, seconds, edit pixels[..shore], edit pixels[shore..][row * lens.width..])
+    paint_row(
+      row,
+      lens,
+      seconds,
+      edit pixels[..shore],
+      edit pixels[shore..][row * lens.width..][..lens.width],
+    )
   }
 }
 
@@ -29,15 +35,24 @@ fn paint_row(row: Int, lens: Lens, seconds: F64, edit above: [Pixel], edit water
   // These are rows of the sky, in 256ths.
   sources = List.filled_by(lens.width / ripple_step + 2, i => {
     across = F64(i * ripple_step - lens.width / 2) / F64(lens.horizon())
-    ((mirrored + swing * ripple(across, nearness, seconds)) * 256.0).to_int_clamped(0, lowest)
+    source = mirrored + swing * ripple(across, nearness, seconds)
+    u32((source * 256.0).to_int_clamped(0, lowest))
   })
 
-  for x in 0..lens.width {
-    (left, right) = (sources[x / ripple_step], sources[x / ripple_step + 1])
-    source = left + (right - left) * (x % ripple_step) / ripple_step
-    at = (source >> 8) * lens.width + x
-    reflection = blend(above[at], above[at + lens.width], u32(source & 255))
-    water[x] = blend(deep_water, reflection, reflectance)
+  mirror(above, sources, edit water)
+  for edit pixel in water { pixel = blend(deep_water, pixel, reflectance) }
+}
+
+// Gives each pixel of a row of water the color that's straight above it, in its source row.
+fn mirror(above: [Pixel], sources: [u32], edit water: [Pixel]) {
+  for i in 0..water.size.ceil_div(ripple_step) {
+    var source = Int(sources[i])
+    slope = (Int(sources[i + 1]) - source) / ripple_step
+    for x in i * ripple_step..min((i + 1) * ripple_step, water.size) {
+      at = (source >> 8) * water.size + x
+      water[x] = blend(above[at], above[at + water.size], u32(source & 255))
+      source += slope
+    }
   }
 }
 

@@ -15,19 +15,25 @@ const green: u32 = 0x0000_ff00
 
 pub fn share_of(fraction: F64) -> Share { u32((fraction * 256.0).to_int_clamped(0, 256)) }
 
-pub fn blend(from: Pixel, to: Pixel, share: Share) -> Pixel {
+pub inline fn blend(from: Pixel, to: Pixel, share: Share) -> Pixel {
   rest = 256 - share
   outer = (from & red_and_blue) * rest + (to & red_and_blue) * share + 0x0080_0080
   inner = (from & green) * rest + (to & green) * share + 0x0000_8000
   ((outer >> 8) & red_and_blue) | ((inner >> 8) & green) | opaque
 }
 
+pub simd fn blend_rows(from: [Pixel], to: [Pixel], share: Share, edit into: [Pixel]) {
+  require from.size == into.size, to.size == into.size
+
+  for x in 0..into.size { into[x] = blend(from[x], to[x], share) }
+}
+
 // Shows any amount of light. As on film, more always looks at least as bright, and nears white.
-pub fn pixel_of(light: Rgb) -> Pixel {
+pub inline fn pixel_of(light: Rgb) -> Pixel {
   byte_of(light.r) | (byte_of(light.g) << 8) | (byte_of(light.b) << 16) | opaque
 }
 
-fn byte_of(light: F32) -> u32 {
+inline fn byte_of(light: F32) -> u32 {
   response = 1.0 - 1.0 / (1.0 + light + 0.5 * light * light)
   u32((response.sqrt() * 255.0 + 0.5).to_int_clamped(0, 255))
 }

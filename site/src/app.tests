@@ -101,3 +101,11 @@ test "the night starts still for someone who asks for less motion" {
   tab.reload()
   expect tab.attribute("Still the night", "aria-pressed") == "true"
 }
+
+test "a dense screen gets a sharper picture, with the line still under the pointer" {
+  tab = open_night()
+  tab.resize(600, 400, pixel_ratio: 2.0)
+  wait(200ms)
+  sweep(tab, [(100.0, 180.0), (550.0, 180.0)])
+  expect tab.attribute(sky(), "width") == "1200" and has_hem_at(tab, 400.0, 180.0)
+}

@@ -5,43 +5,59 @@ import ./exposure
 import ./hand
 import ./night
 import ./paint/lens { Lens }
+import ./paint/sharpness { Sharpness }
 import ./rules/camera { Frame }
 import ./rules/curtain { Curtain }
 import ./rules/hem { Point }
-import ./studio { Scene }
+import ./studio { Scene, Studio }
 
-const most_pixels = 1_100_000.0
-
+// The lens of the frame that's showing.
 pub var lens = Lens { width: 1280, height: 800 }
 
 fn animate(canvas: HTMLCanvasElement) {
   pen = canvas.get_context("2d", alpha: false) else return
-  @lens = lens_for(canvas)
+  var sharpness = Sharpness()
+  @lens = lens_for(canvas, sharpness)
   var painter = studio.open_studio(@lens)
   night.begin(@lens.half_width())
+
   var last_time = frame_time(await Window.next_frame())
   loop {
     now = frame_time(await Window.next_frame())
 
     // A browser with a coarse clock may offer the same moment twice, and that's only one frame.
     if now <= last_time { continue }
-    elapsed = now - last_time
+    began = window.performance.now()
+    show(next_frame(edit painter, lens_for(canvas, sharpness), now - last_time), canvas, pen)
     last_time = now
-    night.advance(elapsed)
-    scene = Scene { curtains: curtains_in_view(), lens: lens_for(canvas), time: night.time }
-    shot = studio.shoot(edit painter, scene, elapsed, exposure.shutter.open_for())
-    @lens = shot.lens
-    show(shot.frame, canvas, pen)
-    exposure.follow(shot.span_so_far)
-    if shot.photo is some(photo) { album.add(photo) }
+
+    // An exposure is extra work that soon ends, so it says nothing about the device.
+    if not exposure.shutter.is_open() {
+      sharpness.note(@lens.width * @lens.height, window.performance.now() - began)
+    }
   }
+}
+
+// Moves the night on, paints it, and passes on what the camera made of it.
+fn next_frame(edit painter: Studio, wanted: Lens, elapsed: Size) -> Frame {
+  night.advance(elapsed)
+  scene = Scene { curtains: curtains_in_view(), lens: wanted, time: night.time }
+  shot = studio.shoot(edit painter, scene, elapsed, exposure.shutter.open_for())
+  @lens = shot.lens
+  exposure.follow(shot.span_so_far)
+  if shot.photo is some(photo) { album.add(photo) }
+  take shot.frame
 }
 
 fn frame_time(milliseconds: F64) -> Size { milliseconds.round().to_int_clamped(0, 1 << 50) }
 
-fn lens_for(canvas: HTMLCanvasElement) -> Lens {
+fn lens_for(canvas: HTMLCanvasElement, sharpness: Sharpness) -> Lens {
   density = window.device_pixel_ratio
-  Lens.fitting(F64(canvas.client_width) * density, F64(canvas.client_height) * density, most_pixels)
+  Lens.fitting(
+    F64(canvas.client_width) * density,
+    F64(canvas.client_height) * density,
+    F64(sharpness.pixels),
+  )
 }
 
 fn curtains_in_view() -> List<Curtain> {

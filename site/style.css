@@ -62,7 +62,20 @@ h1 {
   text-shadow: 0 1px 8px #000;
 }
 
-.toasts { --toasts-inset: 4rem 1rem auto auto }
+dialog {
+  border-color: var(--glass-edge);
+  background: #0b121e;
+}
+
+dialog h2 {
+  font-family: var(--font-heading);
+  font-size: 1.35rem;
+  font-style: italic;
+  font-weight: 400;
+}
+
+.toast { background: #0b121e }
+.toasts { --toasts-inset: 4.25rem 1rem auto auto }
 
 @media (max-width: 480px) {
   .masthead { padding: 0.75rem 0.75rem 0 1rem }

@@ -1,6 +1,7 @@
-import test_tabs { wait }
+import test_tabs { css, wait }
 import ./watcher {
-  curtain_count, draw_level, has_hem_at, is_green, open_night, sky, snapshot, start_sweep, sweep,
+  curtain_count, draw_level, expose, has_hem_at, is_green, open_night, sky, snapshot, start_sweep,
+  sweep,
 }
 
 with test_tabs
@@ -108,4 +109,18 @@ test "a dense screen gets a sharper picture, with the line still under the point
   wait(200ms)
   sweep(tab, [(100.0, 180.0), (550.0, 180.0)])
   expect tab.attribute(sky(), "width") == "1200" and has_hem_at(tab, 400.0, 180.0)
+}
+
+test "the controls and a new photo fit on a phone, clear of each other" {
+  tab = open_night()
+  (width, height) = each((320, 568), (390, 800), (800, 380))
+  tab.resize(width, height)
+  expose(tab, 200ms)
+  wait(1s)
+  boxes = [".bar", ".hint", ".latest", "nav", "h1"].map(part => tab.bounding_box(css(part)))
+  for i, box in boxes {
+    expect box.x >= 0.0 and box.x + box.width <= F64(width)
+    expect box.y >= 0.0 and box.y + box.height <= F64(height)
+    expect not boxes[..i].any(other => other.overlaps(box))
+  }
 }

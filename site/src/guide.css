@@ -8,6 +8,7 @@
   flex-wrap: wrap;
   align-items: start;
   gap: 1.5rem 3rem;
+  margin-top: 1.25rem;
 }
 
 .topics {
@@ -22,7 +23,7 @@ h3 {
   gap: 0.5rem;
   margin: 0 0 0.3rem;
   color: var(--aurora);
-  font-size: 1.1rem;
+  font-size: 1rem;
 }
 
 p {

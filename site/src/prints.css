@@ -40,7 +40,7 @@
 }
 
 .album {
-  width: min(60rem, 100vw - 1.5rem);
+  width: min(55rem, 100vw - 1.5rem);
   max-width: none;
   padding: 0.75rem 1rem 1rem;
 }
@@ -77,9 +77,18 @@
   from { opacity: 0; translate: 0 1rem }
 }
 
-/* A narrow window has no room beside the toolbar. */
+/* A narrow window has no room beside the toolbar, so a smaller card goes above it. */
 @media (max-width: 1080px) {
-  .latest { inset: 3.75rem 0.75rem auto auto }
+  .latest {
+    inset: auto 0.5rem calc(8rem + env(safe-area-inset-bottom)) auto;
+    display: flex;
+    gap: 0.4rem;
+    width: min(21rem, 100vw - 1rem);
+  }
+
+  .latest .thumbnail { flex: none; width: 4.2rem }
+  .latest img { height: 3rem }
+  .latest .legend { flex: 1; margin: 0 }
 }
 
 @media (prefers-reduced-motion: reduce) {

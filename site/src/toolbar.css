@@ -14,15 +14,15 @@
   padding: 0.2rem 0.8rem;
   border-radius: 1rem;
   background: rgb(6 11 20 / 0.55);
-  font-size: 0.85rem;
+  font-size: min(0.85rem, 3.3vw);
   text-align: center;
 }
 
 .bar {
   display: flex;
   align-items: center;
-  gap: 0.6rem;
-  padding: 0.35rem 0.6rem;
+  gap: min(0.6rem, 1vw);
+  padding: 0.35rem min(0.6rem, 1.2vw);
   border: 1px solid var(--glass-edge);
   border-radius: 1.4rem;
   background: var(--glass);
@@ -35,11 +35,11 @@
   display: grid;
   justify-items: center;
   gap: 0.2rem;
-  width: min(3.7rem, 12.4vw);
+  width: min(3.7rem, (95vw - 4.7rem) / 6);
   padding: 0.5rem 0 0.4rem;
   border-radius: 0.9rem;
   color: var(--dim-starlight);
-  font-size: 0.72rem;
+  font-size: min(0.72rem, 3vw);
   white-space: nowrap;
 }
 

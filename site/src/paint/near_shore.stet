@@ -14,7 +14,6 @@ const tent_cloth: Pixel = 0xff10_2c8c
 data Headland { left: F64, size: F64 }
 
 const headland_length = 7200.0
-const waterline = -2750.0
 
 // Each spruce's distance from the left edge, and its height.
 const spruces: [(F64, F64)] = [
@@ -43,13 +42,17 @@ fn bank_height(along: F64) -> F64 {
   max(1.0 - along / headland_length, 0.0).sqrt() * (520.0 + 110.0 * lumps)
 }
 
+// A smaller headland is further off, which also keeps it clear of a phone's toolbar.
+fn Headland.waterline(self) -> F64 { -1200.0 - 1550.0 * @size }
+
 // Things stand a little way into the snow, so that no gap shows beneath them.
 fn Headland.ground(self, along: F64) -> Vec2<F64> {
-  vec2(@left + along * @size, waterline + (bank_height(along) - 45.0) * @size)
+  vec2(@left + along * @size, @waterline() + (bank_height(along) - 45.0) * @size)
 }
 
 // The bank is lit along its top, and shades into its own dark reflection.
 fn add_bank(edit shore: Cutout, headland: Headland) {
+  waterline = headland.waterline()
   for x in 0..shore.lens.width {
     along = (shore.lens.place_of(F64(x) + 0.5, 0.0).x - headland.left) / headland.size
     height = bank_height(along) * headland.size

@@ -1,7 +1,7 @@
 import test_tabs { css, wait }
 import ./watcher {
-  curtain_count, draw_level, expose, has_hem_at, is_green, open_night, sky, snapshot, start_sweep,
-  sweep,
+  curtain_count, draw_level, expose, has_hem_at, is_green, open_first_visit, open_night, sky,
+  snapshot, start_sweep, sweep,
 }
 
 with test_tabs
@@ -123,4 +123,13 @@ test "the controls and a new photo fit on a phone, clear of each other" {
     expect box.y >= 0.0 and box.y + box.height <= F64(height)
     expect not boxes[..i].any(other => other.overlaps(box))
   }
+}
+
+test "the page survives random use" {
+  set_time_limit(180s)
+  tab = open_first_visit()
+  tab.resize(400, 400)
+  tab.set_frame_rate(2)
+  tab.run_random_steps(60)
+  expect tab.title() == "Curtains of Northern Light"
 }

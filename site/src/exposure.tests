@@ -128,3 +128,32 @@ test "a shutter that's forgotten closes itself after five minutes" {
   expect tab.is_visible("The shutter closed itself after 5 minutes.")
   expect captions(tab) == ["300.0 s · 300 frames"]
 }
+
+test "a bare click, as from a screen reader, opens the shutter and closes it" {
+  tab = open_night()
+  tab.fire_event("Shutter", "click")
+  wait(600ms)
+  tab.fire_event("Shutter", "click")
+  expect captions(tab) == ["0.6 s · 6 frames"]
+}
+
+test "one finger can hold the shutter while another draws" {
+  tab = open_night()
+  tab.finger_down("Shutter", 20.0, 20.0)
+  wait(200ms)
+  tab.finger_down(sky(), 150.0, 280.0, finger: 2)
+  tab.finger_move(sky(), 650.0, 280.0, finger: 2)
+  tab.finger_up(finger: 2)
+  wait(600ms)
+  tab.finger_up()
+  expect captions(tab) == ["0.8 s · 8 frames"] and not is_open(tab)
+  expect is_green(saved_photo(tab).color_at(400, 274))
+}
+
+test "two taps of a finger open the shutter and close it" {
+  tab = open_night()
+  tab.tap("Shutter")
+  wait(600ms)
+  tab.tap("Shutter")
+  expect captions(tab) == ["0.6 s · 6 frames"] and not is_open(tab)
+}

@@ -75,6 +75,7 @@ pub fn lift(event: PointerEvent, at: Point) {
 }
 
 fn finish_drawing(stroke: Stroke) {
+  if stroke.is_full() { toasts.show("That’s as long as one curtain can be.") }
   match stroke.hem() {
     some(hem) => night.hang(hem)
     none => toasts.show("Sweep a longer line to hang a curtain.")

@@ -54,3 +54,16 @@ test "a dab, and a flick at an empty sky, each get a word of help" {
   expect tab.is_visible("The wind needs a curtain to stir. Draw one first.")
   expect curtain_count(tab) == 0
 }
+
+test "a sweep may dip into the lake and over the toolbar, and come back" {
+  tab = open_night()
+  sweep(tab, [(150.0, 280.0), (330.0, 280.0), (400.0, 560.0), (470.0, 280.0), (650.0, 280.0)])
+  expect curtain_count(tab) == 1 and has_hem_at(tab, 250.0, 280.0) and has_hem_at(tab, 560.0, 280.0)
+  expect tab.attribute("Shutter", "aria-pressed") == "false"
+}
+
+test "a scribble that runs out of hem is hung as far as it got, with a word why" {
+  tab = open_night()
+  sweep(tab, List.filled_by(7, i => (if i % 2 == 0 { 50.0 } else { 750.0 }, 100.0 + 30.0 * F64(i))))
+  expect curtain_count(tab) == 1 and tab.is_visible("That’s as long as one curtain can be.")
+}

@@ -63,3 +63,38 @@ test "G sends a gust" {
   wait(1500ms)
   expect is_stirred(tab, 280.0)
 }
+
+test "Enter or Space holds the focused shutter, and their repeats take no extra photos" {
+  tab = open_night()
+  key = each("enter", "space")
+  tab.focus("Shutter")
+  tab.key_down(key)
+  for _ in 0..3 {
+    wait(200ms)
+    tab.key_repeat(key)
+  }
+
+  tab.key_up(key)
+  wait(300ms)
+  expect tab.texts(css(".latest .caption")) == ["0.6 s · 6 frames"]
+  expect tab.texts("Album") == ["1"] and tab.attribute("Shutter", "aria-pressed") == "false"
+}
+
+test "a dialog that opens in the middle of a press leaves nothing stuck" {
+  tab = open_night()
+  start_sweep(tab, [(150.0, 280.0), (400.0, 280.0)])
+  tab.press("a")
+  tab.pointer_up()
+  tab.click("Close")
+  tab.point_at(css("canvas"), 700.0, 280.0)
+  wait(200ms)
+  expect not has_hem_at(tab, 550.0, 280.0)
+
+  tab.hover("Shutter")
+  tab.pointer_down()
+  wait(400ms)
+  tab.press("a")
+  tab.pointer_up()
+  tab.click("Close")
+  expect tab.attribute("Shutter", "aria-pressed") == "false"
+}

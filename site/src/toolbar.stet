@@ -39,6 +39,7 @@ pub view Toolbar() {
 view Readout() {
   <p class="hint">
     <span class="timer" role="timer">{exposure.describe(exposure.span)}</span>
+    " "
     if exposure.shutter.is_locked() {
       "Press the shutter again to finish"
     } else {
@@ -49,6 +50,19 @@ view Readout() {
 
 // With a handler for moves, the button follows a pointer that slides off it, and hears it lift.
 view ShutterButton() {
+  var lifted_at: F64? = none
+
+  fn lift(event: PointerEvent) {
+    @lifted_at = event.time_stamp
+    exposure.release(:pointer(event.id), event.time_stamp)
+  }
+
+  // A click that follows a pointer has been dealt with, but a screen reader's may come alone.
+  fn click(event: PointerEvent) {
+    if @lifted_at.take() is some(time) and event.time_stamp - time < 1000.0 { return }
+    exposure.toggle()
+  }
+
   <button
     class="plain shutter"
     aria-label="Shutter"
@@ -57,13 +71,22 @@ view ShutterButton() {
     data-tip-keys="S"
     on.pointerdown={if event.button == 0 { exposure.press(:pointer(event.id), event.time_stamp) }}
     on.pointermove={}
-    on.pointerup={exposure.release(:pointer(event.id), event.time_stamp)}
+    on.pointerup={lift(event)}
     on.pointercancel={exposure.close()}
     on.contextmenu.prevent={}
-    on.click={if event.click_count == 0 { exposure.toggle() }}
+    on.keydown={if take_key(event) and not event.repeat { exposure.press(:key, event.time_stamp) }}
+    on.keyup={if take_key(event) { exposure.release(:key, event.time_stamp) }}
+    on.click={click(event)}
   >
     <Icon name={icons.aperture}/>
   </button>
+}
+
+// Whether this is a key that would click the button. It holds the shutter instead.
+fn take_key(event: KeyEvent) -> Bool {
+  if event.key is not ("Enter" | " ") { return false }
+  event.prevent_default()
+  true
 }
 
 table icon_of(tool: Tool) -> icons.Drawing {

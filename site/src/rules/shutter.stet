@@ -41,7 +41,7 @@ pub fn Shutter.release(edit self, grip: Grip, time: F64) {
   }
 }
 
-// For a click that has no press or release, as from the Enter key or a screen reader.
+// For a click that has no press or release, as from a screen reader.
 pub fn Shutter.toggle(edit self) {
   if @is_open() { @state = :closed } else { (@state, @exposures) = (:locked, @exposures + 1) }
 }

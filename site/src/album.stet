@@ -62,7 +62,7 @@ pub action add(photo: Photo) {
 
   print = Print { taken: now.ms(), span: photo.span, file }
   if await Storage.set_file(print.storage_key(), file) {
-    await load()
+    @kept = without(@kept, print) + [print]
   } else {
     @loose.push(print)
     toasts.show("This browser couldn’t keep that photo. Save it before you leave.", kind: :warning)
@@ -79,12 +79,16 @@ pub action delete(print: Print) {
   }
 
   if @loose.any(other => other.taken == print.taken) {
-    @loose.retain(other => other.taken != print.taken)
+    @loose = without(@loose, print)
   } else if await Storage.set_file(print.storage_key(), none) {
-    await load()
+    @kept = without(@kept, print)
   } else {
     toasts.show("That photo couldn’t be deleted.", kind: :error)
   }
+}
+
+fn without(prints: [Print], unwanted: Print) -> List<Print> {
+  prints.filter(print => print.taken != unwanted.taken)
 }
 
 pub fn open() {

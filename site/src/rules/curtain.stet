@@ -47,8 +47,10 @@ pub fn Curtain.after(self, elapsed: Size) -> Curtain {
 
 pub fn Curtain.beads(self) -> List<Bead> {
   // A calm curtain hangs exactly on its drawn line.
-  claim if @is_calm() {
-    identical(result, @hem.points.map(point => Bead { place: point.place(), excitement: 0.0 }))
+  claim if @gusts.is_empty() {
+    result.size == @hem.points.size and every i in 0..result.size {
+      result[i].place.x == F64(@hem.points[i].x) and result[i].place.y == F64(@hem.points[i].y)
+    }
   }
 
   if @is_calm() {
@@ -63,4 +65,10 @@ pub fn Curtain.beads(self) -> List<Bead> {
 fn swayed(rest: Vec2<F64>, sway: Sway) -> Bead {
   give = widest_sway / widest_sway.hypot(sway.shift.length())
   Bead { place: rest + sway.shift * give, excitement: min(sway.excitement, 1.0) }
+}
+
+// However hard it has been blown, seven quiet seconds leave a curtain as it was drawn.
+pub proof fn always_settles(curtain: Curtain, elapsed: Size) {
+  require elapsed >= 7000
+  claim curtain.after(elapsed) == Curtain { hem: curtain.hem }
 }

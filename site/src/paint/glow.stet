@@ -3,21 +3,13 @@ import math
 import shading { Rgb, rgb }
 import ../rules/gas { Gas }
 import ../rules/light { Grid, Light, Plane, unit }
+import ./halo { Halo }
 import ./lens { Lens, cell_size, narrowing }
 import ./pixel { Pixel, blend, blend_rows, pixel_of, share_of }
 
 const nitrogen_color = rgb(0.4, 0.02, 0.34)
 const green_color = rgb(0.05, 0.58, 0.145)
 const red_color = rgb(0.066, 0.003, 0.016)
-
-const night_overhead = rgb(0.0006, 0.0012, 0.006)
-const night_at_horizon = rgb(0.004, 0.014, 0.034)
-const starlit_snow = rgb(0.012, 0.014, 0.02)
-
-// The air scatters this share of the aurora's light into a halo, which is worked out on a coarse
-// grid with about this many rows.
-const scattering: F32 = 0.16
-const halo_rows = 22
 
 // One gas's light in each row of each column, where 1 is a plain curtain at its brightest.
 type Layer = List<List<F32>>
@@ -49,25 +41,8 @@ simd fn seep(edit from: [F32], edit into: [F32], share: F32) {
   for y in 0..into.size { into[y] = into[y] * (1.0 - share) + from[y] * share + 1e-12 }
 }
 
-// The light of the night itself, with the aurora's halo. Each patch is `scale` cells each way.
-pub data Halo { scale: Int, columns: List<List<Rgb>> }
-
 pub fn Glow.halo(self) -> Halo {
-  scale = @grid.rows.ceil_div(halo_rows)
-  var patches = List.filled_by(
-    @grid.columns / scale + 2,
-    x => List.filled_by(@grid.rows / scale + 2, y => @mean_color(x * scale, y * scale, scale)),
-  )
-
-  for _ in 0..3 { patches = blurred_and_turned(blurred_and_turned(patches)) }
-  for edit column in patches {
-    for y in 0..column.size {
-      lowness = (-3.2 * F32(y * scale) / F32(@grid.rows)).exp()
-      column[y] = column[y] * scattering + night_overhead.mix(night_at_horizon, lowness)
-    }
-  }
-
-  Halo { scale, columns: patches }
+  Halo.of(@grid, (column, row, side) => @mean_color(column, row, side))
 }
 
 // The mean color of the square of cells around this one.
@@ -89,48 +64,6 @@ fn Glow.mean_color(self, column: Int, row: Int, side: Int) -> Rgb {
 
 fn color_of(nitrogen: F32, green: F32, red: F32) -> Rgb {
   nitrogen_color * nitrogen + green_color * green + red_color * red
-}
-
-// Blurs along each list, and swaps rows with columns, so that a second call blurs the other way.
-fn blurred_and_turned(lines: [List<Rgb>]) -> List<List<Rgb>> {
-  last = lines[0].size - 1
-  List.filled_by(
-    last + 1,
-    i => lines.map(line => (line[max(i - 1, 0)] + line[i] + line[min(i + 1, last)]) / 3.0),
-  )
-}
-
-// The halo's color in each row of one column of the fine grid.
-fn Halo.fill_column(self, column: Int, edit colors: [Rgb]) {
-  (left, right) = (@columns[column / @scale], @columns[column / @scale + 1])
-  across = F32(column % @scale) / F32(@scale)
-  for y in 0..colors.size.ceil_div(@scale) {
-    var color = left[y].mix(right[y], across)
-    step = (left[y + 1].mix(right[y + 1], across) - color) / F32(@scale)
-    for row in y * @scale..min((y + 1) * @scale, colors.size) {
-      colors[row] = color
-      color += step
-    }
-  }
-}
-
-// The color of snow in each column of the picture. It's lit by the whole sky, and most of all by
-// the part that's above it.
-pub fn Halo.skylight(self, lens: Lens) -> List<Pixel> {
-  overhead = @columns.map(column => mean(column))
-  everywhere = mean(overhead)
-  List.filled_by(lens.width, x => {
-    position = F32(lens.column_of(lens.place_of(F64(x), F64(lens.horizon())))) / F32(@scale)
-    left = position.to_int_clamped(0, overhead.size - 2)
-    local = overhead[left].mix(overhead[left + 1], position - F32(left))
-    pixel_of(starlit_snow + local * 5.0 + everywhere * 5.0)
-  })
-}
-
-fn mean(colors: [Rgb]) -> Rgb {
-  var total = shading.black
-  for color in colors { total += color }
-  total / F32(colors.size)
 }
 
 // A pixel for each cell, row by row from the horizon.
@@ -173,9 +106,7 @@ pub fn Glow.paint(self, halo: Halo, lens: Lens, edit pixels: [Pixel]) {
     row = left_edge.y / lens.units_per_cell()
     below = row.to_int_clamped(0, @grid.rows - 2) * columns
     share = share_of(row - row.floor())
-    for x in 0..columns {
-      line[x] = blend(cells[below + x], cells[below + columns + x], share)
-    }
+    blend_rows(cells[below..][..columns], cells[below + columns..][..columns], share, edit line)
 
     step = 1.0 / narrowing(left_edge.y) / F64(cell_size)
     stretch(

@@ -61,3 +61,10 @@ test "any scribble can be painted in any wind" (corners: [Point; 4], flick: Flic
   frame = paint([curtain.after(age % 7000)], Scenery(Lens { width: 24, height: 16 }), 1.0)
   expect frame.pixels.size == 24 * 16 * 4
 }
+
+type SmallSide = Int where 16 <= it <= 70
+
+test "no size of window reads outside the grid" (width: SmallSide, height: SmallSide) {
+  frame = paint([Curtain { hem: level_hem(3000) }], Scenery(Lens { width, height }), 1.0)
+  expect frame.pixels.size == width * height * 4
+}

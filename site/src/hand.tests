@@ -1,6 +1,6 @@
 import test_tabs { css, wait }
 import ./watcher {
-  curtain_count, draw_level, has_hem_at, is_stirred, open_night, sky, start_sweep, sweep,
+  curtain_count, draw_level, has_hem_at, is_stirred, open_night, sky, snapshot, start_sweep, sweep,
 }
 
 with test_tabs
@@ -66,4 +66,41 @@ test "a scribble that runs out of hem is hung as far as it got, with a word why"
   tab = open_night()
   sweep(tab, List.filled_by(7, i => (if i % 2 == 0 { 50.0 } else { 750.0 }, 100.0 + 30.0 * F64(i))))
   expect curtain_count(tab) == 1 and tab.is_visible("That’s as long as one curtain can be.")
+}
+
+test "curls set out from where the flick began, and run its way" {
+  tab = open_night()
+  draw_level(tab, 280.0)
+  tab.click("Wind")
+  sweep(tab, [(450.0, 300.0), (200.0, 300.0)])
+  wait(2500ms)
+  expect has_hem_at(tab, 560.0, 280.0) and has_hem_at(tab, 600.0, 280.0)
+  expect [200.0, 240.0, 280.0].any(x => not has_hem_at(tab, x, 280.0))
+}
+
+test "a slow flick and a quick one along the same line make different curls" {
+  set_time_limit(120s)
+  tab = open_night()
+  tab.click("Still the night")
+  draw_level(tab, 280.0)
+  tab.click("Wind")
+  pictures = [0s, 1s, 1s].map(pause => {
+    start_sweep(tab, [(250.0, 300.0), (400.0, 300.0)])
+    wait(pause)
+    tab.pointer_up()
+    wait(1s)
+    picture = snapshot(tab)
+    wait(6s)
+    picture
+  })
+
+  expect pictures[0] != pictures[1] and pictures[1] == pictures[2]
+}
+
+test "the other mouse button erases nothing" {
+  tab = open_night()
+  draw_level(tab, 280.0)
+  tab.click("Erase")
+  tab.right_click(sky())
+  expect curtain_count(tab) == 1
 }

@@ -100,6 +100,8 @@ pub fn close() { @is_open = false }
 
 pub fn choose(print: Print) { @chosen = print.taken }
 
+pub fn position_of(print: Print) -> Size { @prints.count(other => other.taken > print.taken) }
+
 pub fn put_away() { @just_taken = none }
 
 // Such as "aurora-2027-03-01-090002.png", in UTC.

@@ -70,3 +70,19 @@ test "a photo from another tab turns up in this one's album" {
   expose(first, 400ms)
   expect becomes_true(1s, () => second.texts("Album") == ["1"])
 }
+
+test "the arrow keys page through the album, from the newest photo" {
+  set_time_limit(120s)
+  tab = open_night()
+  for time in [300ms, 400ms, 500ms] { expose(tab, time) }
+  tab.click("Album")
+  for (key, caption) in [
+    ("right", "0.4 s · 4 frames"),
+    ("right", "0.3 s · 3 frames"),
+    ("right", "0.3 s · 3 frames"),
+    ("left", "0.4 s · 4 frames"),
+  ] {
+    tab.press_in(css(".zoomable-frame"), key)
+    expect shown_caption(tab) == [caption]
+  }
+}

@@ -49,11 +49,10 @@
 .album > header { margin: 0 }
 
 .enlargement {
-  display: block;
-  max-width: 100%;
-  max-height: max(100dvh - 17rem, 9rem);
-  margin-inline: auto;
+  height: clamp(9rem, 100dvh - 17rem, 33rem);
+  overflow: hidden;
   border-radius: 0.5rem;
+  background: #04070f;
 }
 
 .strip {

@@ -1,5 +1,6 @@
 // How photos are shown.
 import icons { Icon }
+import extra/zoomable { Zoomable }
 import widgets/dialog
 import ./album { Print }
 import ./exposure
@@ -41,7 +42,18 @@ pub view Album() {
 }
 
 view Enlargement(print: Print) {
-  <img class="enlargement" file={print.file} alt="A long exposure of the aurora over the lake"/>
+  <div class="enlargement">
+    <Zoomable
+      label="Photo"
+      fills
+      most={4.0}
+      index={album.position_of(print)}
+      count={album.prints.size}
+      on.swipe={album.choose(album.prints[value])}
+    >
+      <img file={print.file} alt="A long exposure of the aurora over the lake"/>
+    </Zoomable>
+  </div>
   <div class="legend">
     <span class="caption">{exposure.describe(print.span)}</span>
     <button class="ghost small" aria-label="Delete photo" on.click={album.delete(print)}>

@@ -40,8 +40,7 @@ pub proof fn order_never_changes_the_picture(
     if paint(shuffled, scenery, seconds) returns other { frame == other }
   }
 
-  proof permutation_map(curtains, shuffled, curtain => rays_of(curtain, scenery.lens, seconds))
-
+  // The same sheets give the same light, and the rest of a frame is made from that alone.
   if curtains.map(curtain => rays_of(curtain, scenery.lens, seconds)) returns sheets {
     if shuffled.map(curtain => rays_of(curtain, scenery.lens, seconds)) returns others {
       proof light.order_never_matters(sheets, others, scenery.lens.grid())

@@ -101,6 +101,31 @@ test "a touch that's interrupted, or a hidden tab, ends the exposure and keeps i
   expect captions(tab) == ["0.7 s · 7 frames"] and not is_open(tab)
 }
 
+// Tabbing back from the page's first control takes the focus out of the window.
+fn leave_window(tab: BrowserTab) {
+  tab.press_in("Still the night", "shift+tab")
+  expect tab.count(css(":focus")) == 0
+}
+
+test "a shutter that's held by its key closes when the window loses the focus" {
+  tab = open_night()
+  tab.key_down("s")
+  wait(400ms)
+  leave_window(tab)
+  expect not is_open(tab)
+  expect captions(tab) == ["0.4 s · 4 frames"]
+}
+
+test "a locked shutter stays open when the window loses the focus" {
+  tab = open_night()
+  tab.click("Shutter")
+  wait(400ms)
+  leave_window(tab)
+  wait(300ms)
+  tab.click("Shutter")
+  expect captions(tab) == ["0.7 s · 7 frames"]
+}
+
 test "an exposure carries on at its first size when the window changes" {
   set_time_limit(120s)
   tab = open_night()

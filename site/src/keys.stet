@@ -39,7 +39,7 @@ var listener = shortcuts.Listener()
 pub fn press(event: KeyEvent) {
   // The shutter's key is held and not just pressed, so it can't be one of the commands.
   if is_shutter(event) and not (event.ctrl or event.meta or event.alt) {
-    if not event.repeat { exposure.press(:key, event.time_stamp) }
+    if not event.repeat { exposure.press(:key(event.code), event.time_stamp) }
     return
   }
 
@@ -47,9 +47,8 @@ pub fn press(event: KeyEvent) {
   if not event.repeat or command is :undo | :redo { run(command) }
 }
 
-pub fn release(event: KeyEvent) {
-  if is_shutter(event) { exposure.release(:key, event.time_stamp) }
-}
+// This hears Enter and Space too, since the focus may have left the shutter's button by now.
+pub fn release(event: KeyEvent) { exposure.release(:key(event.code), event.time_stamp) }
 
 fn is_shutter(event: KeyEvent) -> Bool { event.key is "s" | "S" }
 

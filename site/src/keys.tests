@@ -80,6 +80,30 @@ test "Enter or Space holds the focused shutter, and their repeats take no extra 
   expect tab.texts("Album") == ["1"] and tab.attribute("Shutter", "aria-pressed") == "false"
 }
 
+test "letting go of Enter or Space closes the shutter, though the focus has moved off it" {
+  tab = open_night()
+  key = each("enter", "space")
+  tab.focus("Shutter")
+  tab.key_down(key)
+  wait(400ms)
+  draw_level(tab, 280.0)
+  expect not tab.is_focused("Shutter")
+  tab.key_up(key)
+  wait(300ms)
+  expect tab.texts(css(".latest .caption")) == ["0.6 s · 6 frames"]
+}
+
+test "only the key that's holding the shutter lets go of it" {
+  tab = open_night()
+  tab.key_down("s")
+  wait(400ms)
+  tab.press_in("Shutter", "enter")
+  wait(300ms)
+  tab.key_up("s")
+  wait(300ms)
+  expect tab.texts(css(".latest .caption")) == ["0.7 s · 7 frames"]
+}
+
 test "a dialog that opens in the middle of a press leaves nothing stuck" {
   tab = open_night()
   start_sweep(tab, [(150.0, 280.0), (400.0, 280.0)])

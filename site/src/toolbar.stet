@@ -74,15 +74,18 @@ view ShutterButton() {
     on.pointerup={lift(event)}
     on.pointercancel={exposure.close()}
     on.contextmenu.prevent={}
-    on.keydown={if take_key(event) and not event.repeat { exposure.press(:key, event.time_stamp) }}
-    on.keyup={if take_key(event) { exposure.release(:key, event.time_stamp) }}
+    on.keydown={
+      if take_key(event) and not event.repeat { exposure.press(:key(event.code), event.time_stamp) }
+    }
+    on.keyup={_ = take_key(event)}
     on.click={click(event)}
   >
     <Icon name={icons.aperture}/>
   </button>
 }
 
-// Whether this is a key that would click the button. It holds the shutter instead.
+// Whether this is a key that would click the button. It holds the shutter instead, until
+// `keys.release` hears it come up.
 fn take_key(event: KeyEvent) -> Bool {
   if event.key is not ("Enter" | " ") { return false }
   event.prevent_default()

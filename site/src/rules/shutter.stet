@@ -4,8 +4,9 @@
 // A press that's shorter than this many milliseconds is a tap.
 const longest_tap = 250.0
 
-// What's holding the shutter. Only that can let go of it.
-pub type Grip = pointer(Int) | key
+// What's holding the shutter. Only that can let go of it. A key goes by its place on the keyboard,
+// since what it types can change while it's down.
+pub type Grip = pointer(Int) | key(Text)
 
 type State = closed | held(grip: Grip, since: F64) | locked
 

@@ -1,11 +1,11 @@
 test "the shutter is open for as long as it's held" {
   var shutter = Shutter()
   expect shutter.open_for() is none
-  shutter.press(:key, 1000.0)
+  shutter.press(:key("KeyS"), 1000.0)
   expect shutter.open_for() == 1
-  shutter.release(:key, 1250.0)
+  shutter.release(:key("KeyS"), 1250.0)
   expect shutter.open_for() is none
-  shutter.press(:key, 2000.0)
+  shutter.press(:key("KeyS"), 2000.0)
   expect shutter.open_for() == 2
 }
 
@@ -21,7 +21,7 @@ test "a tap locks it open, and the next one closes it" {
 
 test "a second hand neither restarts the exposure nor ends it" {
   var shutter = Shutter()
-  shutter.press(:key, 0.0)
+  shutter.press(:key("KeyS"), 0.0)
   shutter.press(:pointer(1), 1000.0)
   shutter.release(:pointer(1), 2000.0)
   expect shutter.open_for() == 1 and not shutter.is_locked()

@@ -1,6 +1,6 @@
 import test_tabs { BrowserTab, TestColor, css, role, wait }
 import ./png_reader { Png, read_png }
-import ./watcher { draw_level, is_green, open_night, sky, sweep }
+import ./watcher { change_rate, draw_level, is_green, open_night, real_screens, sky, sweep }
 
 with test_tabs
 
@@ -29,26 +29,32 @@ fn mean_of(colors: [TestColor]) -> TestColor {
 
 test "the saved file is the average of just the frames that showed while the shutter was open" {
   set_time_limit(120s)
+  (rate, gap, caption) = each(
+    (10, 100ms, "1.3 s · 13 frames"),
+    (60, 16ms, "0.2 s · 13 frames"),
+    (120, 8ms, "0.1 s · 13 frames"),
+  )
   tab = open_night()
   draw_level(tab, 280.0)
   tab.click("Wind")
   sweep(tab, [(250.0, 280.0), (400.0, 280.0)])
+  change_rate(tab, rate)
 
   // Two places that the curls sweep over, and one in their reflection.
   probes = [(260, 290), (330, 270), (330, 512)]
   var seen = List.filled(probes.size, List<TestColor>())
   tab.press_in("Shutter", "enter")
-  for _ in 0..5 {
-    wait(100ms)
+  for _ in 0..13 {
+    wait(gap)
     for i, (x, y) in probes { seen[i].push(tab.color_at(sky(), F64(x), F64(y))) }
   }
 
-  expect tab.texts(role(:timer)) == ["0.5 s · 5 frames"]
+  expect tab.texts(role(:timer)) == [caption]
   tab.press("enter")
   photo = saved_photo(tab)
   expect (photo.width, photo.height) == (800, 600)
   for i, (x, y) in probes {
-    expect seen[i][0] != seen[i][4]
+    expect seen[i][0] != seen[i][12]
     expect photo.color_at(x, y) == mean_of(seen[i])
   }
 
@@ -68,6 +74,18 @@ test "holding the shutter exposes until it's let go, even off the button" {
   expect captions(tab) == ["1.2 s · 12 frames"]
   tab.click("Put away")
   expect captions(tab) == []
+}
+
+test "a held shutter takes in every frame of a real screen" {
+  set_time_limit(120s)
+  (rate, gap) = each(real_screens)
+  tab = open_night()
+  tab.resize(320, 240)
+  change_rate(tab, rate)
+  tab.key_down("s")
+  wait(gap * 125)
+  tab.key_up("s")
+  expect captions(tab) == ["{gap.ms() / 8}.0 s · 125 frames"]
 }
 
 test "a click locks the shutter open, and a second click closes it" {

@@ -1,6 +1,7 @@
-import test_tabs { css, wait }
+import test_tabs { BrowserTab, TestColor, css, wait }
 import ./watcher {
-  curtain_count, draw_level, has_hem_at, is_stirred, open_night, sky, snapshot, start_sweep, sweep,
+  change_rate, curtain_count, draw_level, has_hem_at, is_stirred, open_night, real_screens, sky,
+  snapshot, start_sweep, sweep,
 }
 
 with test_tabs
@@ -16,6 +17,38 @@ test "a flick stirs the nearest curtain alone, which settles back on its line" {
   expect is_stirred(tab, 320.0) and not is_stirred(tab, 120.0)
   wait(6s)
   expect not is_stirred(tab, 320.0) and curtain_count(tab) == 2
+}
+
+// The colors just above the hem of the small window's curtain.
+fn colors_along_hem(tab: BrowserTab) -> List<TestColor> {
+  List.filled_by(10, i => tab.color_at(sky(), 70.0 + 20.0 * F64(i), 106.0))
+}
+
+// Those colors as a flick lands, while its curls run, and seven seconds after it.
+fn course_of_gust(tab: BrowserTab) -> List<List<TestColor>> {
+  start_sweep(tab, [(100.0, 110.0), (160.0, 110.0)])
+  tab.pointer_up()
+  [0ms, 800ms, 1600ms, 4600ms].map(pause => {
+    wait(pause)
+    colors_along_hem(tab)
+  })
+}
+
+test "on a real screen, a gust runs the same course as on a slow one, and ends on time" {
+  set_time_limit(180s)
+  (rate, _) = each(real_screens)
+  tab = open_night()
+  tab.resize(320, 240)
+  wait(200ms)
+  tab.press("p")
+  sweep(tab, [(60.0, 110.0), (260.0, 110.0)])
+  tab.press("w")
+  on_slow_screen = course_of_gust(tab)
+  [calm, early, later, settled] = on_slow_screen else panic("there are four moments")
+  expect early != calm and later != calm and later != early and settled == calm
+
+  change_rate(tab, rate)
+  expect course_of_gust(tab) == on_slow_screen
 }
 
 test "the dotted line shows which curtain the wind would reach" {

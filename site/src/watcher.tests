@@ -21,6 +21,16 @@ fn visit_in(tab: BrowserTab) -> BrowserTab {
   tab
 }
 
+// A real screen's rates, each with the time between its frames on a test's clock.
+pub const real_screens: [(Int, Duration)] = [(60, 16ms), (120, 8ms)]
+
+// A wait that ends between two frames gets an extra one, so this goes on to a moment at which every
+// rate has a frame.
+pub fn change_rate(tab: BrowserTab, per_second: Int) {
+  tab.set_frame_rate(per_second)
+  wait(Duration.from_ms(400 - Clock.now().ms() % 400))
+}
+
 pub fn start_sweep(tab: BrowserTab, corners: [(F64, F64)]) {
   for i, (x, y) in corners {
     tab.point_at(sky(), x, y)

@@ -80,6 +80,39 @@ test "curtains drawn in the other order give the very same picture" {
   expect snapshot(tab) == together and together != alone
 }
 
+// Twelve short lines, each with its own patch of sky.
+fn short_lines() -> List<List<(F64, F64)>> {
+  List.filled_by(12, i => {
+    (x, y) = (40.0 + 190.0 * F64(i % 4), 130.0 + 105.0 * F64(i / 4))
+    [(x, y), (x + 150.0, y)]
+  })
+}
+
+test "a full sky shows every curtain, and the same picture when it's drawn backward" {
+  set_time_limit(120s)
+  tab = open_night()
+  tab.click("Still the night")
+  pictures = [short_lines(), short_lines().reversed()].map(lines => {
+    tab.press("c")
+    for line in lines { sweep(tab, line) }
+    for line in lines { expect has_hem_at(tab, line[0].0 + 75.0, line[0].1) }
+    snapshot(tab)
+  })
+
+  expect pictures[0] == pictures[1]
+}
+
+test "the last curtain that fits shines among the others while it's being drawn" {
+  set_time_limit(120s)
+  tab = open_night()
+  lines = short_lines()
+  for line in lines[..11] { sweep(tab, line) }
+  start_sweep(tab, lines[11])
+  wait(200ms)
+  expect curtain_count(tab) == 11
+  for line in lines { expect has_hem_at(tab, line[0].0 + 75.0, line[0].1) }
+}
+
 test "after a gust, a still night is pixel for pixel as it was, and a moving one isn't" {
   set_time_limit(120s)
   tab = open_night()

@@ -30,7 +30,7 @@ spec fn total_at(frames: [List<u8>], i: Int) -> Int {
 }
 
 // Each byte of `pixels` is within a half of the mean of that byte in the frames.
-spec fn is_average(pixels: [u8], frames: [List<u8>]) -> Bool {
+pub spec fn is_average(pixels: [u8], frames: [List<u8>]) -> Bool {
   frames.size > 0
     and (every frame in frames { frame.size == pixels.size })
     and every i in 0..pixels.size {
@@ -69,7 +69,7 @@ pub fn Camera.exposure(self) -> Int? { @film?.exposure }
 
 pub fn Camera.span_so_far(self) -> Span { @film?.span else Span {} }
 
-spec fn Camera.frames(self) -> [List<u8>] {
+pub spec fn Camera.frames(self) -> [List<u8>] {
   if @film is some(film) { film.seen } else { [] }
 }
 

@@ -8,6 +8,9 @@ const longest_minutes = 5
 pub var shutter = Shutter()
 pub var span = Span {}
 
+// Whether the camera still has the film of an exposure that has ended.
+pub live is_over = @span.frames > 0 and not @shutter.is_open()
+
 pub fn press(grip: Grip, time: F64) { @shutter.press(grip, time) }
 
 pub fn release(grip: Grip, time: F64) { @shutter.release(grip, time) }

@@ -119,6 +119,18 @@ test "a touch that's interrupted, or a hidden tab, ends the exposure and keeps i
   expect captions(tab) == ["0.7 s · 7 frames"] and not is_open(tab)
 }
 
+test "an exposure that ends as its tab is hidden is kept, though the tab is never shown again" {
+  tab = open_night()
+  tab.click("Shutter")
+  wait(400ms)
+  tab.hide()
+  wait(1s)
+  tab.close()
+  later = open_night()
+  later.click("Album")
+  expect later.texts(css(".album .caption")) == ["0.4 s · 4 frames"]
+}
+
 // Tabbing back from the page's first control takes the focus out of the window.
 fn leave_window(tab: BrowserTab) {
   tab.press_in("Still the night", "shift+tab")

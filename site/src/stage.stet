@@ -6,7 +6,7 @@ import ./hand
 import ./night
 import ./paint/lens { Lens }
 import ./paint/sharpness { Sharpness }
-import ./rules/camera { Frame }
+import ./rules/camera { Frame, Span }
 import ./rules/curtain { Curtain }
 import ./rules/hem { Point }
 import ./studio { Scene, Studio }
@@ -23,7 +23,10 @@ fn animate(canvas: HTMLCanvasElement) {
 
   var last_time = frame_time(await Window.next_frame())
   loop {
-    now = frame_time(await Window.next_frame())
+    now = await frame_or_end_of_exposure() else {
+      keep_photo(edit painter)
+      continue
+    }
 
     // A browser with a coarse clock may offer the same moment twice, and that's only one frame.
     if now <= last_time { continue }
@@ -36,6 +39,23 @@ fn animate(canvas: HTMLCanvasElement) {
       sharpness.note(@lens.width * @lens.height, window.performance.now() - began)
     }
   }
+}
+
+// The time of the next frame, or none if an exposure ends first. Its photo can't wait for a frame,
+// since a hidden tab has none, and may be closed without being shown again.
+fn frame_or_end_of_exposure() -> Size? {
+  await race(
+    () => some(frame_time(await Window.next_frame())),
+    () => {
+      await until exposure.is_over
+      none
+    },
+  )
+}
+
+fn keep_photo(edit painter: Studio) {
+  if studio.develop(edit painter) is some(photo) { album.add(photo) }
+  exposure.follow(Span {})
 }
 
 // Moves the night on, paints it, and passes on what the camera made of it.

@@ -47,3 +47,11 @@ export fn shoot(edit studio: Studio, scene: Scene, elapsed: Size, open_for: Int?
   photo = studio.camera.see(frame, elapsed, open_for)
   Shot { frame, lens: studio.scenery.lens, span_so_far: studio.camera.span_so_far(), photo }
 }
+
+export fn develop(edit studio: Studio) -> Photo? {
+  claim studio.camera.exposure() is none
+  claim (result is none) == (old studio.camera.exposure() is none)
+  claim if result is some(photo) { is_average(photo.picture.pixels, old studio.camera.frames()) }
+
+  studio.camera.finish()
+}

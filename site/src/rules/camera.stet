@@ -73,6 +73,17 @@ pub spec fn Camera.frames(self) -> [List<u8>] {
   if @film is some(film) { film.seen } else { [] }
 }
 
+// Ends the exposure that's on the film, if there is one, without waiting for another frame.
+pub fn Camera.finish(edit self) -> Photo? {
+  claim @exposure() is none
+  claim (result is none) == (old @exposure() is none)
+  claim if result is some(photo) {
+    is_average(photo.picture.pixels, old @frames()) and photo.span.frames == (old @frames()).size
+  }
+
+  @film.take().map(film => film.develop())
+}
+
 // Shows the camera the next frame, `elapsed` milliseconds after the last. While the shutter is
 // open, `open_for` is the number of that exposure, so two exposures stay apart even if no frame
 // fell between them. An exposure's frames have to be of one size. This returns the photo of an
@@ -92,7 +103,7 @@ pub fn Camera.see(edit self, frame: Frame, elapsed: Size, open_for: Int?) -> Pho
     is_average(photo.picture.pixels, old @frames()) and photo.span.frames == (old @frames()).size
   }
 
-  photo = if @exposure() == open_for { none } else { @film.take().map(film => film.develop()) }
+  photo = if @exposure() == open_for { none } else { @finish() }
   exposure = open_for else return photo
   var film = @film.take() else Film.blank(exposure, frame)
   film.expose(frame.pixels, elapsed)

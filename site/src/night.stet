@@ -96,6 +96,8 @@ pub fn step_forward() {
 }
 
 pub fn blow(flick: Flick) {
+  claim if not (old @sky.curtains).is_empty() { @sky.is_blown_from(old @sky, flick) }
+
   if check_for_curtain() { @sky.blow(flick) }
 }
 
@@ -121,16 +123,18 @@ fn breeze(at: Point, toward: Point) -> Flick {
 }
 
 fn check_for_curtain() -> Bool {
-  if @count == 0 {
-    toasts.show("The wind needs a curtain to stir. Draw one first.")
-  }
-
-  @count > 0
+  if not @sky.curtains.is_empty() { return true }
+  toasts.show("The wind needs a curtain to stir. Draw one first.")
+  false
 }
 
 pub fn toggle_stillness() { @is_still = not @is_still }
 
 pub fn advance(elapsed: Size) {
+  // Every curtain ages by all of the time, however little, and even while the night is still.
+  claim @sky.curtains == (old @sky.curtains).map(curtain => curtain.after(elapsed))
+  claim @time == old @time + (if @is_still { 0 } else { elapsed })
+
   if not @is_still { @time += elapsed }
   if not @sky.is_calm() { @sky.advance(elapsed) }
 }

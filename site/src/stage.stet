@@ -8,13 +8,17 @@ import ./paint/lens { Lens }
 import ./paint/sharpness { Sharpness }
 import ./rules/camera { Frame, Span }
 import ./rules/curtain { Curtain }
-import ./rules/hem { Point }
-import ./studio { Scene, Studio }
+import ./rules/hem { Hem, Point }
+import ./studio { Scene, Shot, Studio }
 
 // The lens of the frame that's showing.
 pub var lens = Lens { width: 1280, height: 800 }
 
 fn animate(canvas: HTMLCanvasElement) {
+  // Each frame that the camera is shown goes on the canvas, and no other.
+  claim before show(frame, _, _) { last next_shot returned shot and frame == shot.frame }
+  claim before next_shot { pass_on.calls.size == next_shot.calls.size }
+
   pen = canvas.get_context("2d", alpha: false) else return
   var sharpness = Sharpness()
   @lens = lens_for(canvas, sharpness)
@@ -31,7 +35,8 @@ fn animate(canvas: HTMLCanvasElement) {
     // A browser with a coarse clock may offer the same moment twice, and that's only one frame.
     if now <= last_time { continue }
     began = window.performance.now()
-    show(next_frame(edit painter, lens_for(canvas, sharpness), now - last_time), canvas, pen)
+    shot = next_shot(edit painter, lens_for(canvas, sharpness), hand.draft, now - last_time)
+    pass_on(shot, canvas, pen)
     last_time = now
 
     // An exposure is extra work that soon ends, so it says nothing about the device.
@@ -54,19 +59,39 @@ fn frame_or_end_of_exposure() -> Size? {
 }
 
 fn keep_photo(edit painter: Studio) {
+  claim after studio.develop returned some(photo) { album.add(photo) called }
+
   if studio.develop(edit painter) is some(photo) { album.add(photo) }
   exposure.follow(Span {})
 }
 
-// Moves the night on, paints it, and passes on what the camera made of it.
-fn next_frame(edit painter: Studio, wanted: Lens, elapsed: Size) -> Frame {
+// Moves the night on and paints it, with the curtain that's being drawn if there is one.
+fn next_shot(edit painter: Studio, wanted: Lens, draft: Hem?, elapsed: Size) -> Shot {
+  // Each frame ages the curtains by all of its time.
+  claim night.sky.curtains == (old night.sky.curtains).map(curtain => curtain.after(elapsed))
+
+  // The studio paints once, and is given every curtain and the state of the shutter.
+  claim studio.shoot.calls.size == 1
+  claim last studio.shoot(_, scene, _, open_for) returned shot
+    and scene.curtains
+      == night.sky.curtains + (if draft is some(hem) { [Curtain { hem }] } else { [] })
+    and open_for == exposure.shutter.open_for()
+    and result == shot
+
   night.advance(elapsed)
-  scene = Scene { curtains: curtains_in_view(), lens: wanted, time: night.time }
-  shot = studio.shoot(edit painter, scene, elapsed, exposure.shutter.open_for())
+  scene = Scene { curtains: curtains_in_view(draft), lens: wanted, time: night.time }
+  studio.shoot(edit painter, scene, elapsed, exposure.shutter.open_for())
+}
+
+// Shows a shot's frame, and passes on what the camera made of it.
+fn pass_on(shot: Shot, canvas: HTMLCanvasElement, pen: CanvasRenderingContext2D) {
+  claim show(frame: shot.frame) called
+  claim if shot.photo is some(photo) { album.add(photo) called }
+
   @lens = shot.lens
   exposure.follow(shot.span_so_far)
   if shot.photo is some(photo) { album.add(photo) }
-  take shot.frame
+  show(shot.frame, canvas, pen)
 }
 
 fn frame_time(milliseconds: F64) -> Size { milliseconds.round().to_int_clamped(0, 1 << 50) }
@@ -80,8 +105,8 @@ fn lens_for(canvas: HTMLCanvasElement, sharpness: Sharpness) -> Lens {
   )
 }
 
-fn curtains_in_view() -> List<Curtain> {
-  hem = hand.draft else return night.sky.curtains
+fn curtains_in_view(draft: Hem?) -> List<Curtain> {
+  hem = draft else return night.sky.curtains
   night.sky.curtains + [Curtain { hem }]
 }
 

@@ -45,14 +45,20 @@ spec fn Sky.is_nearest(self, position: Int, target: Point) -> Bool {
   }
 }
 
+// Whether the nearest curtain has one more gust than before, and every other is exactly as it was.
+pub spec fn Sky.is_blown_from(self, before: Sky, flick: Flick) -> Bool {
+  @curtains.size == before.curtains.size
+    and (@curtains.is_empty() or any hit in 0..@curtains.size {
+      before.is_nearest(hit, flick.at)
+        and @curtains[hit].hem == before.curtains[hit].hem
+        and @curtains[hit].gusts
+          == before.curtains[hit].gusts + [Gust.of(flick, @curtains[hit].hem)]
+        and every i in 0..@curtains.size { i == hit or identical(@curtains[i], before.curtains[i]) }
+    })
+}
+
 pub fn Sky.blow(edit self, flick: Flick) {
-  // The nearest curtain gets one more gust, and every other is left exactly as it was.
-  claim @curtains.size == old @curtains.size
-  claim @curtains.is_empty() or any hit in 0..@curtains.size {
-    (old self).is_nearest(hit, flick.at)
-      and @curtains[hit].gusts == old @curtains[hit].gusts + [Gust.of(flick, @curtains[hit].hem)]
-      and every i in 0..@curtains.size { i == hit or identical(@curtains[i], old @curtains[i]) }
-  }
+  claim @is_blown_from(old self, flick)
 
   // No wind ever changes what the watcher drew.
   claim every i in 0..@curtains.size { @curtains[i].hem == old @curtains[i].hem }

@@ -37,6 +37,11 @@ pub fn Curtain.after(self, elapsed: Size) -> Curtain {
     if @settles_within(time) { result.settles_within(time - elapsed) }
   }
 
+  // Nor does it settle any sooner, so a gust takes as long on a fast screen as on a slow one.
+  claim every time: Size {
+    if result.settles_within(time) { @settles_within(time + elapsed) }
+  }
+
   var gusts = List<Gust>()
   for gust in @gusts {
     if gust.age + elapsed < lifetime { gusts.push(Gust { ..gust, age: gust.age + elapsed }) }
@@ -46,7 +51,8 @@ pub fn Curtain.after(self, elapsed: Size) -> Curtain {
 }
 
 pub fn Curtain.beads(self) -> List<Bead> {
-  // A calm curtain hangs exactly on its drawn line.
+  // A calm curtain hangs exactly on its drawn line, with none of a gust's glow.
+  claim if @gusts.is_empty() { every bead in result { bead.excitement == 0.0 } }
   claim if @gusts.is_empty() {
     result.size == @hem.points.size and every i in 0..result.size {
       result[i].place.x == F64(@hem.points[i].x) and result[i].place.y == F64(@hem.points[i].y)

@@ -19,6 +19,8 @@ pub data Flick { at: Point, rightward: Across, upward: Across, strength: Strengt
 
 // A quick, long flick is the strongest, and a tap still gives a breath of wind.
 pub fn Flick.between(from: Point, to: Point, milliseconds: F64) -> Flick {
+  claim result.at == from
+
   speed = from.distance(to) / (max(milliseconds, 0.0) + 150.0)
   Flick {
     at: from,
@@ -40,6 +42,9 @@ data Curl { center: F64, radius: F64, twist: F64 }
 
 // The gust lands on the hem's nearest point, and runs along it the way that the flick leans.
 pub fn Gust.of(flick: Flick, hem: Hem) -> Gust {
+  claim result.start == hem.nearest_position(flick.at)
+  claim result.age == 0 and result.strength == flick.strength
+
   start = hem.nearest_position(flick.at)
   before = hem.points[max(start - 3, 0)]
   after = hem.points[min(start + 3, hem.points.size - 1)]

@@ -87,3 +87,23 @@ pub fn Sky.hang(edit self, hems: [Hem]) {
     }
   }
 }
+
+// The sky after frames that came these many milliseconds apart. It's here for its claim: once they
+// add up to seven seconds, every curtain is as it was drawn.
+pub fn Sky.after_frames(self, gaps: [Size]) -> Sky {
+  claim if gaps.sum() >= 7000 {
+    result.curtains == @curtains.map(curtain => Curtain { hem: curtain.hem })
+  }
+
+  var sky = copy self
+  for i, gap in gaps {
+    invariant sky.curtains.size == @curtains.size
+    invariant every j, curtain in sky.curtains {
+      curtain.hem == @curtains[j].hem and curtain.settles_within(7000 - gaps[..i].sum())
+    }
+
+    sky.advance(gap)
+  }
+
+  sky
+}

@@ -37,6 +37,53 @@ test "a flick midway between two curtains reaches the same one, whichever was dr
   expect stirred_hems(sky) == [level_hem(2000)]
 }
 
+// A line from a place, and which way it runs.
+type Sketch { start: Point, is_upright: Bool }
+type Sketches = List<Sketch> where 1 <= it.size <= 12
+
+fn hem_of(sketch: Sketch) -> Hem {
+  (x, y) = (sketch.start.x % 9000, sketch.start.y % 9000)
+  hem_through([(x, y), if sketch.is_upright { (x, y + 900) } else { (x + 900, y) }])
+}
+
+// The claims measure with the code's own function, so this has a ruler of its own.
+fn plain_distance(hem: Hem, x: Int, y: Int) -> F64 {
+  hem.points.map(point => F64(point.x - x).hypot(F64(point.y - y))).min() else panic("no points")
+}
+
+test "no curtain is nearer to a flick than the one that it stirs" (sketches: Sketches, at: Point) {
+  hems = sketches.map(hem_of)
+  (x, y) = (at.x % 9000, at.y)
+  var sky = sky_of(hems), backward = sky_of(hems.reversed())
+  sky.blow(flick_at(x, y))
+  backward.blow(flick_at(x, y))
+  [stirred] = stirred_hems(sky) else panic("one curtain should have been stirred")
+  expect hems.all(hem => plain_distance(stirred, x, y) < plain_distance(hem, x, y) + 1e-6)
+  expect stirred_hems(backward) == [stirred]
+}
+
+test "nearness is as the crow flies" {
+  // These begin 600, 600, 500 and 537 away. By one axis, or by the two axes' sum or the larger of
+  // them, another would win.
+  hems = [(600, 4000), (0, 4600), (300, 4400), (380, 4380)].map(((x, y)) => hem_through([
+    (x, y),
+    (x + 900, y + 900),
+  ]))
+  var sky = sky_of(hems)
+  sky.blow(flick_at(0, 4000))
+  expect stirred_hems(sky) == [hems[2]]
+}
+
+test "two gusts each last seven seconds at 125 frames a second" {
+  var sky = sky_of([level_hem(2000), level_hem(4000)])
+  sky.blow(flick_at(0, 2000))
+  sky = sky.after_frames(List.filled(125, 8))
+  sky.blow(flick_at(0, 4000))
+  expect stirred_hems(sky.after_frames(List.filled(749, 8))) == sky.hems()
+  expect stirred_hems(sky.after_frames(List.filled(750, 8))) == [level_hem(4000)]
+  expect sky.after_frames(List.filled(875, 8)) == sky_of(sky.hems())
+}
+
 test "a gust in an empty sky does nothing" {
   var sky = Sky {}
   sky.blow(flick_at(0, 3000))

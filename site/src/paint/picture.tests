@@ -1,5 +1,5 @@
 import ../rules/gust { Flick }
-import ../rules/hem { Point, Stroke }
+import ../rules/hem { Hem, Point, Stroke }
 import ../rules/samples { hem_through, level_hem }
 import ./lens { Lens, Side }
 
@@ -32,6 +32,44 @@ test "another curtain darkens no pixel of the sky, the land or the lake" {
   expect after != before
 }
 
+// A curtain in the middle of the view, in mid-gust if `age` is under seven seconds.
+type Sketch { corners: [Point; 3], flick: Flick, age: u16 }
+type Sketches = List<Sketch> where it.size <= 12
+
+fn curtain_of(sketch: Sketch) -> Curtain {
+  var corners = sketch.corners.map(corner => (corner.x % 5000, Int(corner.y)))
+  corners.push((6000, 3000))
+  var curtain = Curtain { hem: hem_through(corners) }
+  curtain.catch_wind(sketch.flick)
+  curtain.after(sketch.age % 9000)
+}
+
+test "no curtain darkens a pixel of any sky" (others: Sketches, another: Sketch, seconds: u16) {
+  set_time_limit(120s)
+  view = Scenery(Lens { width: 48, height: 32 })
+  curtains = others.map(curtain_of)
+  before = paint(curtains, view, F64(seconds))
+  after = paint(curtains + [curtain_of(another)], view, F64(seconds))
+  expect every i in 0..before.pixels.size { after.pixels[i] >= before.pixels[i] }
+}
+
+test "twelve curtains on one line each add light" {
+  view = small_scenery()
+  frames = List.filled_by(13, count => paint(List.filled(count, three_curtains()[1]), view, 3.0))
+  for count in 1..frames.size {
+    (before, after) = (frames[count - 1].pixels, frames[count].pixels)
+    expect after != before and every i in 0..before.size { after[i] >= before[i] }
+  }
+}
+
+test "light is white long before a cell reaches its ceiling" {
+  view = small_scenery()
+  grid = view.lens.grid()
+  dark = Light.of([], grid)
+  green = List.filled(grid.columns, List.filled(grid.rows, u32(light.brightest / 8)))
+  expect compose(Light { ..dark, green }, view, 0.0).pixels[..4] == [255, 255, 255, 255]
+}
+
 // The green in the light that falls on the snow, at the left and at the right of the picture.
 fn green_on_snow(curtains: [Curtain]) -> (u32, u32) {
   small = Lens { width: 120, height: 80 }
@@ -47,7 +85,8 @@ test "a curtain lights all the snow, and most of all what's beneath it" {
 }
 
 test "a picture of any shape is whole and opaque" {
-  (width, height): (Side, Side) = each((16, 16), (17, 301), (601, 16), (97, 53))
+  (width, height): (Side, Side) =
+    each((16, 16), (17, 301), (601, 16), (97, 53), (8192, 16), (16, 8192))
   frame = paint(three_curtains(), Scenery(Lens { width, height }), 86_400.0)
   expect frame.pixels.size == width * height * 4
   expect frame.pixels.chunks(4).all(pixel => pixel[3] == 255)
@@ -57,6 +96,14 @@ test "any scribble can be painted in any wind" (corners: [Point; 4], flick: Flic
   var stroke = Stroke(corners[0])
   for corner in corners { stroke.sweep_to(corner) }
   var curtain = Curtain { hem: stroke.hem() else return }
+  curtain.catch_wind(flick)
+  frame = paint([curtain.after(age % 7000)], Scenery(Lens { width: 24, height: 16 }), 1.0)
+  expect frame.pixels.size == 24 * 16 * 4
+}
+
+// A saved drawing can have been edited, so its points needn't be evenly spaced.
+test "any hem that can be stored can be painted" (points: [Point; 8], flick: Flick, age: u16) {
+  var curtain = Curtain { hem: Hem { points } }
   curtain.catch_wind(flick)
   frame = paint([curtain.after(age % 7000)], Scenery(Lens { width: 24, height: 16 }), 1.0)
   expect frame.pixels.size == 24 * 16 * 4

@@ -22,6 +22,45 @@ pub inline fn blend(from: Pixel, to: Pixel, share: Share) -> Pixel {
   ((outer >> 8) & red_and_blue) | ((inner >> 8) & green) | opaque
 }
 
+spec fn red_of(pixel: Pixel) -> Int { pixel & 255 }
+spec fn green_of(pixel: Pixel) -> Int { (pixel >> 8) & 255 }
+spec fn blue_of(pixel: Pixel) -> Int { (pixel >> 16) & 255 }
+
+spec fn mixed(from: Int, to: Int, share: Share) -> Int {
+  (from * (256 - share) + to * share + 128) / 256
+}
+
+// No color spills into another, so a brighter pixel can't give a darker blend.
+pub proof fn blends_each_color_alone(from: Pixel, to: Pixel, share: Share) {
+  claim red_of(blend(from, to, share)) == mixed(red_of(from), red_of(to), share)
+  claim green_of(blend(from, to, share)) == mixed(green_of(from), green_of(to), share)
+  claim blue_of(blend(from, to, share)) == mixed(blue_of(from), blue_of(to), share)
+
+  masks_pick_colors(from)
+  masks_pick_colors(to)
+  rest = 256 - share
+  outer = (from & red_and_blue) * rest + (to & red_and_blue) * share + 0x0080_0080
+  inner = (from & green) * rest + (to & green) * share + 0x0000_8000
+  r = red_of(from) * rest + red_of(to) * share + 128
+  g = green_of(from) * rest + green_of(to) * share + 128
+  b = blue_of(from) * rest + blue_of(to) * share + 128
+  prove 0 <= r < 65_536 and 0 <= g < 65_536 and 0 <= b < 65_536
+  prove outer == r + b * 65_536 and inner == g * 256
+  packs_colors(u32(outer), u32(inner))
+}
+
+proof fn masks_pick_colors(pixel: Pixel) {
+  claim (pixel & red_and_blue) == red_of(pixel) + blue_of(pixel) * 65_536
+  claim (pixel & green) == green_of(pixel) * 256
+}
+
+proof fn packs_colors(outer: u32, inner: u32) {
+  spec packed = ((outer >> 8) & red_and_blue) | ((inner >> 8) & green) | opaque
+  claim red_of(packed) == outer % 65_536 / 256
+  claim green_of(packed) == inner / 65_536 % 256
+  claim blue_of(packed) == outer / 65_536 / 256
+}
+
 pub simd fn blend_rows(from: [Pixel], to: [Pixel], share: Share, edit into: [Pixel]) {
   require from.size == into.size, to.size == into.size
 

@@ -52,7 +52,10 @@ pub fn Curtain.after(self, elapsed: Size) -> Curtain {
 
 pub fn Curtain.beads(self) -> List<Bead> {
   // A calm curtain hangs exactly on its drawn line, with none of a gust's glow.
-  claim if @gusts.is_empty() { every bead in result { bead.excitement == 0.0 } }
+  claim if @gusts.is_empty() {
+    every bead in result { bead.excitement == 0.0 }
+  }
+
   claim if @gusts.is_empty() {
     result.size == @hem.points.size and every i in 0..result.size {
       result[i].place.x == F64(@hem.points[i].x) and result[i].place.y == F64(@hem.points[i].y)

@@ -36,6 +36,7 @@ pub proof fn blends_each_color_alone(from: Pixel, to: Pixel, share: Share) {
   claim green_of(blend(from, to, share)) == mixed(green_of(from), green_of(to), share)
   claim blue_of(blend(from, to, share)) == mixed(blue_of(from), blue_of(to), share)
 
+  // Each color's sum fits in 16 bits, so red's never carries into blue's.
   masks_pick_colors(from)
   masks_pick_colors(to)
   rest = 256 - share

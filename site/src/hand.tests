@@ -19,6 +19,42 @@ test "a flick stirs the nearest curtain alone, which settles back on its line" {
   expect not is_stirred(tab, 320.0) and curtain_count(tab) == 2
 }
 
+test "a flick stirs the curtain that it began beside, though it ends on another" {
+  tab = open_night()
+  draw_level(tab, 120.0)
+  draw_level(tab, 320.0)
+  tab.click("Wind")
+  (from, to) = each((320.0, 120.0), (120.0, 320.0))
+  sweep(tab, [(250.0, from), (400.0, to)])
+  wait(1s)
+  expect is_stirred(tab, from) and not is_stirred(tab, to)
+}
+
+test "a gust runs on while another curtain is drawn, and doesn't spread to it" {
+  tab = open_night()
+  draw_level(tab, 320.0)
+  tab.click("Wind")
+  sweep(tab, [(250.0, 320.0), (400.0, 320.0)])
+  tab.click("Draw")
+  draw_level(tab, 120.0)
+  wait(1s)
+  expect is_stirred(tab, 320.0) and not is_stirred(tab, 120.0)
+}
+
+test "a gust dies away while its tab is hidden" {
+  tab = open_night()
+  draw_level(tab, 320.0)
+  tab.click("Wind")
+  sweep(tab, [(250.0, 320.0), (400.0, 320.0)])
+  wait(500ms)
+  expect is_stirred(tab, 320.0)
+  tab.hide()
+  wait(7s)
+  tab.show()
+  wait(100ms)
+  expect not is_stirred(tab, 320.0)
+}
+
 // The colors just above the hem of the small window's curtain.
 fn colors_along_hem(tab: BrowserTab) -> List<TestColor> {
   List.filled_by(10, i => tab.color_at(sky(), 70.0 + 20.0 * F64(i), 106.0))

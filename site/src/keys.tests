@@ -64,6 +64,29 @@ test "G sends a gust" {
   expect is_stirred(tab, 280.0)
 }
 
+test "each press of G stirs just one of two curtains" {
+  set_time_limit(120s)
+  tab = open_night()
+  levels = [120.0, 320.0]
+  for y in levels { draw_level(tab, y) }
+  var stirred = List<F64>()
+
+  // G picks at random, so this goes on until each has had a turn.
+  while not levels.all(y => stirred.has(y)) {
+    expect stirred.size < 20
+    tab.press("g")
+    wait(1500ms)
+    hit = levels.filter(y => is_stirred(tab, y))
+    expect hit.size == 1
+    stirred += hit
+
+    // A hidden tab paints nothing, so the wait for calm is quick.
+    tab.hide()
+    wait(7s)
+    tab.show()
+  }
+}
+
 test "Enter or Space holds the focused shutter, and their repeats take no extra photos" {
   tab = open_night()
   key = each("enter", "space")

@@ -30,6 +30,17 @@ test "a flick stirs the curtain that it began beside, though it ends on another"
   expect is_stirred(tab, from) and not is_stirred(tab, to)
 }
 
+test "a flick that begins in the lake counts from the horizon above it" {
+  tab = open_night()
+  sweep(tab, [(100.0, 280.0), (250.0, 280.0)])
+  sweep(tab, [(400.0, 380.0), (650.0, 380.0)])
+  tab.click("Wind")
+
+  // From the pointer itself, the lower curtain is the nearer.
+  start_sweep(tab, [(250.0, 490.0)])
+  expect (tab.attribute(css(".aim"), "points") else "").starts_with("100.0,280.0 ")
+}
+
 test "a gust runs on while another curtain is drawn, and doesn't spread to it" {
   tab = open_night()
   draw_level(tab, 320.0)

@@ -158,6 +158,17 @@ test "the controls and a new photo fit on a phone, clear of each other" {
   }
 }
 
+test "the page holds no more memory as its frames go by" {
+  set_time_limit(120s)
+  tab = open_night()
+  tab.resize(160, 120)
+  tab.set_frame_rate(120)
+  wait(10s)
+  before = tab.memory()
+  wait(8s)
+  expect tab.memory() - before < 10_000
+}
+
 test "the page survives random use" {
   set_time_limit(180s)
   tab = open_first_visit()

@@ -8,9 +8,6 @@ const longest_minutes = 5
 pub var shutter = Shutter()
 pub var span = Span {}
 
-// Whether the camera still has the film of an exposure that has ended.
-pub live is_over = @span.frames > 0 and not @shutter.is_open()
-
 pub fn press(grip: Grip, time: F64) { @shutter.press(grip, time) }
 
 pub fn release(grip: Grip, time: F64) { @shutter.release(grip, time) }
@@ -28,11 +25,11 @@ pub fn follow(span_so_far: Span) {
   }
 }
 
-// A key that's let go in another window is never reported, and a hidden tab has no frames.
+// A key that's let go in another window is never reported.
 task close_when_left {
   loop {
-    await Window.wait_for(["blur", "visibilitychange"])
-    if not Window.is_visible() or not @shutter.is_locked() { close() }
+    await Window.wait_for(["blur"])
+    if not @shutter.is_locked() { close() }
   }
 }
 

@@ -123,6 +123,9 @@ test "an exposure that ends as its tab is hidden is kept, though the tab is neve
   tab = open_night()
   tab.click("Shutter")
   wait(400ms)
+
+  // The shutter may have been closed already, too late for a frame to follow.
+  if each(false, true) { tab.click("Shutter") }
   tab.hide()
   wait(1s)
   tab.close()

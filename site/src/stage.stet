@@ -27,8 +27,8 @@ fn animate(canvas: HTMLCanvasElement) {
 
   var last_time = frame_time(await Window.next_frame())
   loop {
-    now = await frame_or_end_of_exposure() else {
-      keep_photo(edit painter)
+    now = await wait_for_frame() else {
+      if not Window.is_visible() { end_exposure(edit painter) }
       continue
     }
 
@@ -46,21 +46,23 @@ fn animate(canvas: HTMLCanvasElement) {
   }
 }
 
-// The time of the next frame, or none if an exposure ends first. Its photo can't wait for a frame,
-// since a hidden tab has none, and may be closed without being shown again.
-fn frame_or_end_of_exposure() -> Size? {
+// The time of the next frame, or none if the tab is hidden or shown first.
+fn wait_for_frame() -> Size? {
   await race(
     () => some(frame_time(await Window.next_frame())),
     () => {
-      await until exposure.is_over
+      await Window.wait_for(["visibilitychange"])
       none
     },
   )
 }
 
-fn keep_photo(edit painter: Studio) {
+// A hidden tab has no frames, and may be closed without being shown again, so its photo can't wait.
+fn end_exposure(edit painter: Studio) {
+  claim exposure.close called and studio.develop called
   claim after studio.develop returned some(photo) { album.add(photo) called }
 
+  exposure.close()
   if studio.develop(edit painter) is some(photo) { album.add(photo) }
   exposure.follow(Span {})
 }

@@ -32,6 +32,16 @@ test "another curtain darkens no pixel of the sky, the land or the lake" {
   expect after != before
 }
 
+test "a faint curtain darkens no pixel that's far away from it" {
+  set_time_limit(120s)
+  (x, y, seconds) = each((-4502, 362, 2554.0), (-6257, 767, 4939.0), (2494, 3086, 5662.0))
+  view = Scenery(Lens { width: 800, height: 600 })
+  bright = Curtain { hem: hem_through([(-9000, 1500), (-2000, 4000), (-5000, 5000)]) }
+  faint = Curtain { hem: hem_through([(x, y), (x + 500, y)]) }
+  (before, after) = (paint([bright], view, seconds), paint([bright, faint], view, seconds))
+  expect every i in 0..before.pixels.size { after.pixels[i] >= before.pixels[i] }
+}
+
 // A curtain in the middle of the view, in mid-gust if `age` is under seven seconds.
 type Sketch { corners: [Point; 3], flick: Flick, age: u16 }
 type Sketches = List<Sketch> where it.size <= 12

@@ -50,14 +50,16 @@ pub fn Halo.fill_column(self, column: Int, edit colors: [Rgb]) {
   (left, right) = (@columns[column / @scale], @columns[column / @scale + 1])
   across = F32(column % @scale) / F32(@scale)
   for y in 0..colors.size.ceil_div(@scale) {
-    var color = left[y].mix(right[y], across)
-    step = (left[y + 1].mix(right[y + 1], across) - color) / F32(@scale)
+    below = between(left[y], right[y], across)
+    above = between(left[y + 1], right[y + 1], across)
     for row in y * @scale..min((y + 1) * @scale, colors.size) {
-      colors[row] = color
-      color += step
+      colors[row] = between(below, above, F32(row - y * @scale) / F32(@scale))
     }
   }
 }
+
+// This subtracts no light, so however it's rounded, brighter ends never give a darker color.
+inline fn between(from: Rgb, to: Rgb, share: F32) -> Rgb { from * (1.0 - share) + to * share }
 
 // The color of snow in each column of the picture. It's lit by the whole sky, and most of all by
 // the part that's above it.
@@ -67,7 +69,7 @@ pub fn Halo.skylight(self, lens: Lens) -> List<Pixel> {
   List.filled_by(lens.width, x => {
     position = F32(lens.column_of(lens.place_of(F64(x), F64(lens.horizon())))) / F32(@scale)
     left = position.to_int_clamped(0, overhead.size - 2)
-    local = overhead[left].mix(overhead[left + 1], position - F32(left))
+    local = between(overhead[left], overhead[left + 1], position - F32(left))
     pixel_of(starlit_snow + local * 5.0 + everywhere * 5.0)
   })
 }

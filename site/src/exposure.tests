@@ -134,6 +134,14 @@ test "an exposure that ends as its tab is hidden is kept, though the tab is neve
   expect later.texts(css(".album .caption")) == ["0.4 s · 4 frames"]
 }
 
+test "the browser asks before a reload in the middle of an exposure" {
+  tab = open_night()
+  tab.click("Shutter")
+  wait(400ms)
+  tab.reload()
+  expect tab.browser_messages() == ["Leave site?"]
+}
+
 // Tabbing back from the page's first control takes the focus out of the window.
 fn leave_window(tab: BrowserTab) {
   tab.press_in("Still the night", "shift+tab")

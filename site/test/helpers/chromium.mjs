@@ -1,0 +1,124 @@
+// Opens the built page in Chromium on a real clock. It's for what a page test can't show, since
+// that lets the browser finish its work after every step.
+import { spawn } from "node:child_process";
+import { once } from "node:events";
+import fs from "node:fs";
+import http from "node:http";
+import os from "node:os";
+import path from "node:path";
+import { setTimeout as sleep } from "node:timers/promises";
+
+const time_limit = 120_000;
+
+const content_types = {
+  ".css": "text/css",
+  ".html": "text/html",
+  ".js": "text/javascript",
+  ".svg": "image/svg+xml",
+  ".wasm": "application/wasm",
+};
+
+// Runs `steps` with the page open on an empty sky, in a window of 800 by 600, and then exits.
+export async function with_page(steps) {
+  setTimeout(() => {
+    console.error("The script ran out of time.");
+    process.exit(1);
+  }, time_limit);
+
+  const address = await serve(process.env.SITE);
+  const page = await open_tab(start_chromium());
+  await page.send("Page.addScriptToEvaluateOnNewDocument", {
+    source: `localStorage.drawing ??= '{"hems":[]}'`,
+  });
+
+  await page.send("Page.navigate", { url: address });
+  await page.until(`document.querySelector("canvas")?.width === 800`);
+  await steps(page);
+  process.exit(0);
+}
+
+async function serve(folder) {
+  const server = http.createServer((request, response) => {
+    const { pathname } = new URL(request.url, "http://site");
+    const file = path.join(folder, pathname === "/" ? "index.html" : pathname);
+    if (!fs.existsSync(file)) return response.writeHead(404).end();
+    response.setHeader("content-type", content_types[path.extname(file)] ?? "text/plain");
+    response.end(fs.readFileSync(file));
+  });
+
+  await once(server.listen(0, "127.0.0.1"), "listening");
+  return `http://127.0.0.1:${server.address().port}/`;
+}
+
+function find_chromium() {
+  const names = ["chromium", "chromium-browser", "google-chrome", "chrome-headless-shell"];
+  const folders = process.env.PATH.split(path.delimiter);
+  const on_path = names.flatMap((name) => folders.map((folder) => path.join(folder, name)));
+  const found = process.env.CHROME ?? process.env.CHROME_PATH ?? on_path.find(fs.existsSync);
+  if (!found) throw new Error("Chromium isn't on PATH. Set CHROME_PATH.");
+  return found;
+}
+
+// Gives a function that sends a DevTools command, and a map in which to put listeners by event.
+function start_chromium() {
+  const profile = fs.mkdtempSync(path.join(os.tmpdir(), "aurora-"));
+  const flags = ["--headless", "--remote-debugging-pipe", `--user-data-dir=${profile}`];
+
+  // Chromium refuses to start its sandbox for root.
+  if (process.getuid() === 0) flags.push("--no-sandbox");
+  const stdio = ["ignore", "ignore", "ignore", "pipe", "pipe"];
+  const chromium = spawn(find_chromium(), flags, { stdio, detached: true });
+  process.on("SIGTERM", () => process.exit(1)).on("SIGINT", () => process.exit(1));
+  process.on("exit", () => {
+    process.kill(-chromium.pid, "SIGKILL");
+    fs.rmSync(profile, { recursive: true, force: true, maxRetries: 10 });
+  });
+
+  const waiting = [];
+  const listeners = new Map();
+  let unread = "";
+  chromium.stdio[4].setEncoding("utf8").on("data", (text) => {
+    const messages = (unread + text).split("\0");
+    unread = messages.pop();
+    for (const { id, method, params, result, error } of messages.map((it) => JSON.parse(it))) {
+      if (method) listeners.get(method)?.(params);
+      else if (error) waiting[id].reject(new Error(error.message));
+      else waiting[id].resolve(result);
+    }
+  });
+
+  const send = (method, params, sessionId) =>
+    new Promise((resolve, reject) => {
+      const id = waiting.push({ resolve, reject }) - 1;
+      chromium.stdio[3].write(JSON.stringify({ id, method, params, sessionId }) + "\0");
+    });
+
+  return { send, listeners };
+}
+
+async function open_tab(browser) {
+  const { targetId } = await browser.send("Target.createTarget", { url: "about:blank" });
+  const { sessionId } = await browser.send("Target.attachToTarget", { targetId, flatten: true });
+  const send = (method, params) => browser.send(method, params, sessionId);
+  const next = (event) => new Promise((resolve) => browser.listeners.set(event, resolve));
+
+  async function run(expression) {
+    const reply = await send("Runtime.evaluate", { expression, returnByValue: true });
+    if (reply.exceptionDetails) throw new Error(reply.result.description);
+    return reply.result.value;
+  }
+
+  async function until(condition) {
+    while (!(await run(condition))) await sleep(50);
+  }
+
+  await send("Page.enable");
+  await send("Emulation.setDeviceMetricsOverride", {
+    width: 800,
+    height: 600,
+    deviceScaleFactor: 1,
+    mobile: false,
+  });
+
+  return { send, next, run, until };
+}

@@ -25,6 +25,7 @@ var chosen: Int? = none
 pub live prints = (@kept + @loose).sorted_by(print => -print.taken)
 pub live latest = @prints.first_where(print => print.taken == @just_taken)
 pub live showing = @prints.first_where(print => print.taken == @chosen) else @prints.first()
+pub live is_stored = not add.running and @loose.is_empty()
 
 live other_tabs = storage.watch(folder, on.outside_change: reload())
 

@@ -1,10 +1,12 @@
 // Curtains of Northern Light: draw a line across the night, and it hangs there as an aurora.
 import icons { Icon }
+import router
 import site
 import widgets/dialog
 import widgets/toasts
 import widgets/tooltips
 import ./album
+import ./exposure
 import ./guide { Guide }
 import ./keys
 import ./night
@@ -13,6 +15,12 @@ import ./stage { Stage }
 import ./toolbar { Toolbar }
 
 const config = site.Config { wasm: ["site/src/studio"], base: "./" }
+
+task guard_unstored_work {
+  run while exposure.is_under_way or not album.is_stored or not night.is_stored
+
+  await router.ask_before_leaving("Leave, and lose what hasn’t been stored?")
+}
 
 view Page() {
   <main class="dark" on.keydown={keys.press(event)} on.keyup={keys.release(event)}>

@@ -8,6 +8,9 @@ const longest_minutes = 5
 pub var shutter = Shutter()
 pub var span = Span {}
 
+// The film stays in the camera until the frame after the shutter closes.
+pub live is_under_way = @shutter.is_open() or @span.frames > 0
+
 pub fn press(grip: Grip, time: F64) { @shutter.press(grip, time) }
 
 pub fn release(grip: Grip, time: F64) { @shutter.release(grip, time) }

@@ -31,6 +31,7 @@ pub var time = 0
 pub var is_still = Window.matches_media("(prefers-reduced-motion: reduce)")
 
 pub live count = @sky.curtains.size
+pub live is_stored = not @saved.has_failed
 pub live can_undo = @history.can_undo()
 pub live can_redo = @history.can_redo()
 

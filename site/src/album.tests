@@ -71,6 +71,16 @@ test "a photo from another tab turns up in this one's album" {
   expect becomes_true(1s, () => second.texts("Album") == ["1"])
 }
 
+test "two windows that are hidden together each keep their photo" {
+  set_time_limit(120s)
+  windows = [open_night(), open_night()]
+  for tab in windows { tab.click("Shutter") }
+  wait(400ms)
+  for tab in windows { tab.hide() }
+  wait(1s)
+  expect open_night().texts("Album") == ["2"]
+}
+
 test "the arrow keys page through the album, from the newest photo" {
   set_time_limit(120s)
   tab = open_night()

@@ -81,6 +81,43 @@ test "two windows that are hidden together each keep their photo" {
   expect open_night().texts("Album") == ["2"]
 }
 
+// Each of these windows takes a photo, and they all finish at the same moment.
+fn expose_together(count: Int, stagger: Duration) {
+  windows = List.filled_by(count, _ => open_night())
+  for tab in windows {
+    tab.resize(160, 120)
+    tab.press("s")
+    wait(stagger)
+  }
+
+  wait(200ms)
+  for tab in windows { tab.hide() }
+  wait(1s)
+}
+
+test "each photo is listed, chosen and deleted by itself, whatever it shares with another" {
+  set_time_limit(180s)
+  expose_together(3, each(0ms, 100ms))
+  tab = open_night()
+  tab.click("Album")
+  for left in reverse 1..=3 {
+    expect tab.count(css(".strip button")) == left
+    for position in 1..=left {
+      thumbnail = ".strip button:nth-child({position})"
+      tab.click(css(thumbnail))
+      expect tab.count(css(".strip [aria-pressed=true]")) == 1
+      expect tab.attribute(css(thumbnail), "aria-pressed") == "true"
+    }
+
+    tab.click("Delete photo")
+    tab.click(css(".confirm button", text: "Delete"))
+  }
+
+  tab.reload()
+  wait(300ms)
+  expect tab.texts("Album") == [""]
+}
+
 test "the arrow keys page through the album, from the newest photo" {
   set_time_limit(120s)
   tab = open_night()

@@ -1,5 +1,6 @@
 // The photos that the watcher has taken, which the browser keeps between visits.
 import browser
+import page
 import storage
 import widgets/dialog
 import widgets/toasts
@@ -7,8 +8,8 @@ import ./rules/camera { Frame, Photo, Span }
 
 const folder = "photo/"
 
-// A photo as a PNG file. `taken` is in milliseconds since 1970.
-pub data Print { key taken: Int, span: Span, file: File }
+// A photo as a PNG file. `id` is its key in storage, and `taken` is in milliseconds since 1970.
+pub data Print { key id: Text, taken: Int, span: Span, file: File }
 
 var kept: List<Print> = []
 
@@ -16,15 +17,16 @@ var kept: List<Print> = []
 var loose: List<Print> = []
 
 // The print that has just come out of the camera, until it's put away.
-var just_taken: Int? = none
+var just_taken: Text? = none
 
 // Whether the album is open, and at which print.
 pub var is_open = false
-var chosen: Int? = none
+var chosen: Text? = none
 
-pub live prints = (@kept + @loose).sorted_by(print => -print.taken)
-pub live latest = @prints.first_where(print => print.taken == @just_taken)
-pub live showing = @prints.first_where(print => print.taken == @chosen) else @prints.first()
+pub live prints = (@kept + @loose).sorted_by(print => (-print.taken, print.id[..]))
+pub live latest = @prints.first_where(print => print.id == @just_taken)
+pub live position = @prints.find_where(print => print.id == @chosen) else 0
+pub live showing = @prints.get(@position)
 pub live is_stored = not add.running and @loose.is_empty()
 
 live other_tabs = storage.watch(folder, on.outside_change: reload())
@@ -42,14 +44,17 @@ fn load() {
   @kept = files.filter_map(((key, file)) => print_from(key, file))
 }
 
-// A print's figures are in its key, so that one write stores all of it.
-fn Print.storage_key(self) -> Text { "{folder}{@taken}-{@span.frames}-{@span.milliseconds}" }
+// A print's figures are in its key, so that one write stores all of it. Another tab's print may
+// have the very same figures, so the key ends in a random word.
+fn new_key(taken: Int, span: Span) -> Text {
+  "{folder}{taken}-{span.frames}-{span.milliseconds}-{page.uuid().replace("-", "")}"
+}
 
 fn print_from(key: Str, file: File) -> Print? {
   figures = (try key.strip_prefix(folder)).split('-').list().filter_map(part => part.to_int())
-  [taken, frames, milliseconds] = figures else return none
+  [taken, frames, milliseconds, ..] = figures else return none
   span = Span { frames: try Size.of(frames), milliseconds: try Size.of(milliseconds) }
-  Print { taken, span, file }
+  Print { id: key, taken, span, file }
 }
 
 pub action add(photo: Photo) {
@@ -61,15 +66,16 @@ pub action add(photo: Photo) {
     return
   }
 
-  print = Print { taken: now.ms(), span: photo.span, file }
-  if await Storage.set_file(print.storage_key(), file) {
+  id = new_key(now.ms(), photo.span)
+  print = Print { id, taken: now.ms(), span: photo.span, file }
+  if await Storage.set_file(id, file) {
     @kept = without(@kept, print) + [print]
   } else {
     @loose.push(print)
     toasts.show("This browser couldn’t keep that photo. Save it before you leave.", kind: :warning)
   }
 
-  @just_taken = print.taken
+  @just_taken = id
 }
 
 pub action delete(print: Print) {
@@ -79,9 +85,9 @@ pub action delete(print: Print) {
     return
   }
 
-  if @loose.any(other => other.taken == print.taken) {
+  if @loose.any(other => other.id == print.id) {
     @loose = without(@loose, print)
-  } else if await Storage.set_file(print.storage_key(), none) {
+  } else if await Storage.set_file(print.id, none) {
     @kept = without(@kept, print)
   } else {
     toasts.show("That photo couldn’t be deleted.", kind: :error)
@@ -89,7 +95,7 @@ pub action delete(print: Print) {
 }
 
 fn without(prints: [Print], unwanted: Print) -> List<Print> {
-  prints.filter(print => print.taken != unwanted.taken)
+  prints.filter(print => print.id != unwanted.id)
 }
 
 pub fn open() {
@@ -99,9 +105,7 @@ pub fn open() {
 
 pub fn close() { @is_open = false }
 
-pub fn choose(print: Print) { @chosen = print.taken }
-
-pub fn position_of(print: Print) -> Size { @prints.count(other => other.taken > print.taken) }
+pub fn choose(print: Print) { @chosen = print.id }
 
 pub fn put_away() { @just_taken = none }
 

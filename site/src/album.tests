@@ -1,6 +1,6 @@
 import test_tabs { BrowserTab, becomes_true, css, open_tab, wait }
 import ./png_reader { read_png }
-import ./watcher { draw_level, expose, is_green, open_night }
+import ./watcher { draw_level, expose, is_green, open_night, snapshot }
 
 with test_tabs
 
@@ -116,6 +116,19 @@ test "each photo is listed, chosen and deleted by itself, whatever it shares wit
   tab.reload()
   wait(300ms)
   expect tab.texts("Album") == [""]
+}
+
+test "a photo whose key has no random word is still shown, and can be deleted" {
+  set_time_limit(120s)
+  tab = open_night()
+  key = "photo/1800000000000-4-400"
+  tab.store_file(key, snapshot(tab))
+  tab.reload()
+  tab.click("Album")
+  tab.click("0.4 s · 4 frames")
+  tab.click("Delete photo")
+  tab.click(css(".confirm button", text: "Delete"))
+  expect tab.stored_file(key) is none and shown_caption(tab) == ["0.1 s · 1 frame"]
 }
 
 test "the arrow keys page through the album, from the newest photo" {

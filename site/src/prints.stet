@@ -8,7 +8,7 @@ import ./exposure
 pub view LatestPrint() {
   print = album.latest else return
 
-  <aside class="latest" key={print.taken} aria-label="Your latest photo">
+  <aside class="latest" key={print.id} aria-label="Your latest photo">
     <button class="plain thumbnail" on.click={album.open()}>
       <img file={print.file} alt="See it in the album"/>
     </button>
@@ -32,7 +32,7 @@ pub view Album() {
     </header>
     if album.showing is some(print) {
       <Enlargement print={print}/>
-      <Strip showing={print.taken}/>
+      <Strip showing={print.id}/>
     } else {
       <p class="nothing">
         "No photos yet. Hold the shutter for a few seconds, and your exposure will be here."
@@ -47,7 +47,7 @@ view Enlargement(print: Print) {
       label="Photo"
       fills
       most={4.0}
-      index={album.position_of(print)}
+      index={album.position}
       count={album.prints.size}
       on.swipe={album.choose(album.prints[value])}
     >
@@ -64,12 +64,12 @@ view Enlargement(print: Print) {
   </div>
 }
 
-view Strip(showing: Int) {
+view Strip(showing: Str) {
   <div class="strip" role="group" aria-label="Photos, newest first">
     for print in album.prints {
       <button
         class="plain thumbnail"
-        aria-pressed={print.taken == showing}
+        aria-pressed={print.id == showing}
         on.click={album.choose(print)}
       >
         <img file={print.file} alt={exposure.describe(print.span)} loading="lazy"/>

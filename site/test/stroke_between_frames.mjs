@@ -6,26 +6,49 @@ import { with_page } from "./helpers/chromium.mjs";
 
 const stored_hems = "JSON.parse(localStorage.drawing).hems";
 
-function mouse(page, type, [x, y]) {
-  return page.send("Input.dispatchMouseEvent", { type, x, y, button: "left", clickCount: 1 });
+// Each kind of pointer, as the DevTools commands that press, move and lift it.
+const pointers = { mouse: mouse_like("mouse"), pen: mouse_like("pen"), finger: finger() };
+
+function mouse_like(pointerType) {
+  return ["mousePressed", "mouseMoved", "mouseReleased"].map((type) => ([x, y]) => [
+    "Input.dispatchMouseEvent",
+    { type, x, y, pointerType, button: "left", clickCount: 1 },
+  ]);
+}
+
+function finger() {
+  return ["touchStart", "touchMove", "touchEnd"].map((type) => ([x, y]) => [
+    "Input.dispatchTouchEvent",
+    { type, touchPoints: [{ x, y }] },
+  ]);
 }
 
 // Gives the points of the hem that's hung. With `all_at_once`, no frame falls between the moves.
-async function draw(page, [first, ...rest], { all_at_once }) {
-  await mouse(page, "mousePressed", first);
-  if (all_at_once) await Promise.all(rest.map((place) => mouse(page, "mouseMoved", place)));
-  else for (const place of rest) await mouse(page, "mouseMoved", place);
-  await mouse(page, "mouseReleased", rest.at(-1));
+async function draw(page, [press, move, lift], [first, ...rest], { all_at_once }) {
+  await page.send(...press(first));
+  if (all_at_once) await Promise.all(rest.map((place) => page.send(...move(place))));
+  else for (const place of rest) await page.send(...move(place));
+  await page.send(...lift(rest.at(-1)));
+  await page.until(`${stored_hems}.length === 1`);
   const [hem] = await page.run(stored_hems);
   await page.send("Input.dispatchKeyEvent", { type: "keyDown", key: "c", code: "KeyC" });
   await page.until(`${stored_hems}.length === 0`);
-  return hem?.points ?? [];
+  return hem.points;
 }
 
+// The same scribbles on every run. They keep clear of the controls, and may dip into the lake.
+let seed = 1;
+const below = (limit) => (seed = (seed * 48_271) % 2_147_483_647) % limit;
+const scribble = () => Array.from({ length: 8 }, () => [20 + below(760), 80 + below(400)]);
+
+const fold = [[100, 300], [300, 300], [500, 280], [250, 240], [450, 200], [700, 200]];
+
 await with_page(async (page) => {
-  const fold = [[100, 300], [300, 300], [500, 280], [250, 240], [450, 200], [700, 200]];
-  const slowly = await draw(page, fold, { all_at_once: false });
-  const quickly = await draw(page, fold, { all_at_once: true });
-  assert.ok(slowly.length > 400);
-  assert.equal(quickly.length, slowly.length, "the fold was cut off");
+  for (const [name, pointer] of Object.entries(pointers)) {
+    for (const path of [fold, scribble(), scribble(), scribble()]) {
+      const slowly = await draw(page, pointer, path, { all_at_once: false });
+      const quickly = await draw(page, pointer, path, { all_at_once: true });
+      assert.deepEqual(quickly, slowly, `the ${name}'s hems differ for ${JSON.stringify(path)}`);
+    }
+  }
 });

@@ -122,6 +122,22 @@ fn point_of(event: PointerEvent) -> Point {
   @lens.point_at(event.x / event.width, event.y / event.height)
 }
 
+// Each place that the pointer has moved to since the last such event, which comes once a frame.
+fn path_of(event: PointerEvent) -> List<Point> {
+  moves = gathered_moves(event) else []
+  if moves.is_empty() { return [point_of(event)] }
+  moves.map(move => {
+    (dx, dy) = (move.client_x - event.client_x, move.client_y - event.client_y)
+    point_of(PointerEvent { ..event, x: event.x + dx, y: event.y + dy })
+  })
+}
+
+// An old browser doesn't offer these, and nor does any on a page that's served without HTTPS.
+fn gathered_moves(event: PointerEvent) -> List<browser.PointerEvent>? {
+  whole = try browser.event_of(event.handle)?.as<browser.PointerEvent>()
+  if whole.supports("getCoalescedEvents") { whole.get_coalesced_events() } else { none }
+}
+
 pub view Stage() {
   <canvas
     class="sky with-{hand.tool.name}"
@@ -129,7 +145,7 @@ pub view Stage() {
     aria-label="A night sky with {night.count.with_noun("curtain", "curtains")} of light"
     on.mount={await animate(element)}
     on.pointerdown={hand.press(event, point_of(event))}
-    on.pointermove={hand.move(event, point_of(event))}
+    on.pointermove={for point in path_of(event) { hand.move(event, point) }}
     on.pointerup={hand.lift(event, point_of(event))}
     on.pointercancel={hand.lose(event)}
     on.pointerleave={hand.leave()}

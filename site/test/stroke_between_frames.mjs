@@ -51,4 +51,9 @@ await with_page(async (page) => {
       assert.deepEqual(quickly, slowly, `the ${name}'s hems differ for ${JSON.stringify(path)}`);
     }
   }
+
+  // A browser that doesn't offer the moves in between can still draw.
+  const expected = await draw(page, pointers.mouse, fold, { all_at_once: false });
+  await page.run("delete PointerEvent.prototype.getCoalescedEvents");
+  assert.deepEqual(await draw(page, pointers.mouse, fold, { all_at_once: false }), expected);
 });

@@ -30,15 +30,15 @@ test "a flick stirs the curtain that it began beside, though it ends on another"
   expect is_stirred(tab, from) and not is_stirred(tab, to)
 }
 
-test "a flick that begins in the lake counts from the horizon above it" {
+test "a flick that begins in the lake aims at the curtain that's nearest to the pointer" {
   tab = open_night()
   sweep(tab, [(100.0, 280.0), (250.0, 280.0)])
   sweep(tab, [(400.0, 380.0), (650.0, 380.0)])
   tab.click("Wind")
 
-  // From the pointer itself, the lower curtain is the nearer.
+  // The lower curtain is the nearer, though from the horizon above here the upper one would be.
   start_sweep(tab, [(250.0, 490.0)])
-  expect (tab.attribute(css(".aim"), "points") else "").starts_with("100.0,280.0 ")
+  expect (tab.attribute(css(".aim"), "points") else "").starts_with("400.0,380.0 ")
 }
 
 test "a gust runs on while another curtain is drawn, and doesn't spread to it" {

@@ -41,6 +41,43 @@ test "a flick that begins in the lake aims at the curtain that's nearest to the 
   expect (tab.attribute(css(".aim"), "points") else "").starts_with("400.0,380.0 ")
 }
 
+// A level line on the screen, in pixels.
+data Level { left: F64, right: F64, y: F64 }
+
+fn Level.distance(self, x: F64, y: F64) -> F64 { (x - x.clamp(@left, @right)).hypot(y - @y) }
+
+test "anywhere on the screen, a tool reaches the line that a ruler finds nearest" {
+  set_time_limit(180s)
+  tab = open_night()
+  levels = [
+    Level { left: 100.0, right: 250.0, y: 280.0 },
+    Level { left: 400.0, right: 550.0, y: 380.0 },
+    Level { left: 620.0, right: 760.0, y: 230.0 },
+  ]
+  for level in levels { sweep(tab, [(level.left, level.y), (level.right, level.y)]) }
+  tab.press("e")
+  for y in [90.0, 330.0, 440.0, 485.0, 590.0] {
+    for x in [20.0, 165.0, 260.0, 680.0, 780.0] {
+      // The toolbar is here.
+      if y > 500.0 and 170.0 < x < 630.0 { continue }
+      nearest = levels.min_by(level => level.distance(x, y)) else panic("there are three")
+      start = "{nearest.left.to_fixed(1)},{nearest.y.to_fixed(1)} "
+      tab.point_at(sky(), x, y)
+      expect (tab.attribute(css(".aim"), "points") else "").starts_with(start)
+    }
+  }
+
+  // Both tools then do what the dotted line said.
+  tab.press("w")
+  sweep(tab, [(260.0, 485.0), (400.0, 485.0)])
+  wait(1s)
+  expect has_hem_at(tab, 175.0, 280.0)
+  expect [440.0, 475.0, 510.0].any(x => not has_hem_at(tab, x, 380.0))
+  tab.press("e")
+  sweep(tab, [(260.0, 485.0)])
+  expect curtain_count(tab) == 2 and has_hem_at(tab, 175.0, 280.0)
+}
+
 test "a gust runs on while another curtain is drawn, and doesn't spread to it" {
   tab = open_night()
   draw_level(tab, 320.0)

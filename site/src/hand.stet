@@ -2,7 +2,7 @@
 import widgets/toasts
 import ./night
 import ./rules/gust { Flick }
-import ./rules/hem { Hem, Point, Stroke }
+import ./rules/hem { Hem, Spot, Stroke }
 
 pub table Tool | label: Str | hint: Str {
   draw         | "Draw"     | "Sweep a line across the sky. Double back to make a fold."
@@ -11,14 +11,14 @@ pub table Tool | label: Str | hint: Str {
 }
 
 // A gesture keeps the tool that it began with, even if a key picks another meanwhile.
-type Motion = drawing(Stroke) | flicking(from: Point, since: F64) | erasing
+type Motion = drawing(Stroke) | flicking(from: Spot, since: F64) | erasing
 
 // One pointer has the sky at a time, so a second finger can't spoil a line.
 data Gesture { pointer: Int, motion: Motion }
 
 pub var tool = Tool.draw
 var gesture: Gesture? = none
-var pointer_at: Point? = none
+var pointer_at: Spot? = none
 
 // The curtain that's being drawn, which shines before it's finished.
 pub live draft: Hem? = if @gesture?.motion is some(:drawing(stroke)) { stroke.hem() } else { none }
@@ -26,12 +26,12 @@ pub live draft: Hem? = if @gesture?.motion is some(:drawing(stroke)) { stroke.he
 // The line of the curtain that the wind or the eraser would reach.
 pub live aimed_at: Hem? = nearest_hem(aim())
 
-pub live flick_trail: List<Point>? = match (@gesture?.motion, @pointer_at) {
+pub live flick_trail: List<Spot>? = match (@gesture?.motion, @pointer_at) {
   (some(:flicking(from, _)), some(to)) => [from, to]
   else => none
 }
 
-fn aim() -> Point? {
+fn aim() -> Spot? {
   match @gesture?.motion {
     some(:drawing(_)) => none
     some(:flicking(from, _)) => from
@@ -40,15 +40,15 @@ fn aim() -> Point? {
   }
 }
 
-fn nearest_hem(target: Point?) -> Hem? { night.sky.curtains[try night.sky.nearest(try target)].hem }
+fn nearest_hem(target: Spot?) -> Hem? { night.sky.curtains[try night.sky.nearest(try target)].hem }
 
 pub fn pick(tool: Tool) { @tool = tool }
 
-pub fn press(event: PointerEvent, at: Point) {
+pub fn press(event: PointerEvent, at: Spot) {
   if event.button != 0 or is_another_pointer(event) { return }
   if @tool == :draw and not night.check_for_room() { return }
   motion: Motion = match @tool {
-    :draw => :drawing(Stroke(at))
+    :draw => :drawing(Stroke(at.in_sky()))
     :wind => :flicking(from: at, since: event.time_stamp)
     :erase => :erasing
   }
@@ -57,13 +57,15 @@ pub fn press(event: PointerEvent, at: Point) {
   @pointer_at = at
 }
 
-pub fn move(event: PointerEvent, to: Point) {
+pub fn move(event: PointerEvent, to: Spot) {
   if is_another_pointer(event) { return }
   @pointer_at = to
-  if edit @gesture is some(Gesture { motion: :drawing(stroke), .. }) { stroke.sweep_to(to) }
+  if edit @gesture is some(Gesture { motion: :drawing(stroke), .. }) {
+    stroke.sweep_to(to.in_sky())
+  }
 }
 
-pub fn lift(event: PointerEvent, at: Point) {
+pub fn lift(event: PointerEvent, at: Spot) {
   if is_another_pointer(event) { return }
   move(event, at)
   finished = @gesture.take() else return

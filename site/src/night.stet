@@ -5,7 +5,7 @@ import extra/undo
 import widgets/toasts
 import ./rules/forms { Form }
 import ./rules/gust { Flick }
-import ./rules/hem { Hem, Point }
+import ./rules/hem { Hem, Point, Spot }
 import ./rules/sky { Sky }
 
 // More than this would be slow to paint, and would add up to a white sky.
@@ -71,7 +71,7 @@ pub fn hang(hem: Hem) {
   if check_for_room() { redraw(@sky.hems() + [hem]) }
 }
 
-pub fn take_down(near: Point) {
+pub fn take_down(near: Spot) {
   position = @sky.nearest(near) else return
   var hems = @sky.hems()
   _ = hems.remove(position)
@@ -120,7 +120,7 @@ fn welcome_breeze() {
 }
 
 fn breeze(at: Point, toward: Point) -> Flick {
-  Flick { ..Flick.between(at, toward, 0.0), strength: 55 }
+  Flick { ..Flick.between(at.spot(), toward.spot(), 0.0), strength: 55 }
 }
 
 fn check_for_curtain() -> Bool {

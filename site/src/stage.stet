@@ -8,7 +8,7 @@ import ./paint/lens { Lens }
 import ./paint/sharpness { Sharpness }
 import ./rules/camera { Frame, Span }
 import ./rules/curtain { Curtain }
-import ./rules/hem { Hem, Point }
+import ./rules/hem { Hem, Spot }
 import ./studio { Scene, Shot, Studio }
 
 // The lens of the frame that's showing.
@@ -118,17 +118,17 @@ fn show(frame: Frame, canvas: HTMLCanvasElement, pen: CanvasRenderingContext2D) 
   pen.put_image_data(ImageData(frame.pixels, frame.width), 0, 0)
 }
 
-fn point_of(event: PointerEvent) -> Point {
-  @lens.point_at(event.x / event.width, event.y / event.height)
+fn spot_of(event: PointerEvent) -> Spot {
+  @lens.spot_at(event.x / event.width, event.y / event.height)
 }
 
 // Each place that the pointer has moved to since the last such event, which comes once a frame.
-fn path_of(event: PointerEvent) -> List<Point> {
+fn path_of(event: PointerEvent) -> List<Spot> {
   moves = gathered_moves(event) else []
-  if moves.is_empty() { return [point_of(event)] }
+  if moves.is_empty() { return [spot_of(event)] }
   moves.map(move => {
     (dx, dy) = (move.client_x - event.client_x, move.client_y - event.client_y)
-    point_of(PointerEvent { ..event, x: event.x + dx, y: event.y + dy })
+    spot_of(PointerEvent { ..event, x: event.x + dx, y: event.y + dy })
   })
 }
 
@@ -144,9 +144,9 @@ pub view Stage() {
     role="img"
     aria-label="A night sky with {night.count.with_noun("curtain", "curtains")} of light"
     on.mount={await animate(element)}
-    on.pointerdown={hand.press(event, point_of(event))}
-    on.pointermove={for point in path_of(event) { hand.move(event, point) }}
-    on.pointerup={hand.lift(event, point_of(event))}
+    on.pointerdown={hand.press(event, spot_of(event))}
+    on.pointermove={for spot in path_of(event) { hand.move(event, spot) }}
+    on.pointerup={hand.lift(event, spot_of(event))}
     on.pointercancel={hand.lose(event)}
     on.pointerleave={hand.leave()}
   ></canvas>
@@ -162,12 +162,12 @@ view Guides() {
     preserveAspectRatio="none"
     aria-hidden="true"
   >
-    if hand.aimed_at is some(hem) { <polyline class="aim" points={outline(hem.points)}/> }
+    if hand.aimed_at is some(hem) { <polyline class="aim" points={outline(hem.points.map(point => point.spot()))}/> }
     if hand.flick_trail is some(trail) { <polyline class="trail" points={outline(trail)}/> }
   </svg>
 }
 
-fn outline(points: [Point]) -> Text {
-  pixels = points.map(point => @lens.pixel_of(point.place()))
+fn outline(spots: [Spot]) -> Text {
+  pixels = spots.map(spot => @lens.pixel_of(spot.place()))
   pixels.map(pixel => "{pixel.x.to_fixed(1)},{pixel.y.to_fixed(1)}").join(" ")
 }

@@ -3,7 +3,7 @@
 // The rays of an aurora are parallel, so they seem to meet at one point overhead, the zenith. Light
 // is gathered on a grid that fans out from there, where each ray runs straight up one column.
 import vectors { Vec2, vec2 }
-import ../rules/hem { Point, sky_height }
+import ../rules/hem { Spot, sky_height }
 import ../rules/light { Grid }
 
 // The share of the picture's height that's above the horizon.
@@ -49,10 +49,10 @@ pub fn Lens.pixel_of(self, place: Vec2<F64>) -> Vec2<F64> {
   vec2(F64(@width) / 2.0, F64(@horizon())) + vec2(place.x, -place.y) / @units_per_pixel()
 }
 
-// The point of the sky that's these shares of the way across and down the picture.
-pub fn Lens.point_at(self, across: F64, down: F64) -> Point {
+// The spot that's these shares of the way across and down the picture.
+pub fn Lens.spot_at(self, across: F64, down: F64) -> Spot {
   place = @place_of(across * F64(@width), down * F64(@height))
-  Point.near(place.x, place.y)
+  Spot.near(place.x, place.y)
 }
 
 // How far apart two rays are at this elevation, as a share of their distance at the horizon.

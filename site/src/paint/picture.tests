@@ -1,5 +1,5 @@
 import ../rules/gust { Flick }
-import ../rules/hem { Hem, Point, Stroke }
+import ../rules/hem { Hem, Point, Spot, Stroke }
 import ../rules/samples { hem_through, level_hem }
 import ./lens { Lens, Side }
 
@@ -7,7 +7,7 @@ fn small_scenery() -> Scenery { Scenery(Lens { width: 120, height: 80 }) }
 
 fn three_curtains() -> List<Curtain> {
   var blown = Curtain { hem: level_hem(3000) }
-  blown.catch_wind(Flick { at: Point { x: 0, y: 3000 }, rightward: 1, upward: 0, strength: 80 })
+  blown.catch_wind(Flick { at: Spot { x: 0, y: 3000 }, rightward: 1, upward: 0, strength: 80 })
   [
     blown.after(1500),
     Curtain { hem: hem_through([(-5000, 1500), (2000, 4000), (-1000, 5000)]) },

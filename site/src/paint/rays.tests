@@ -1,4 +1,4 @@
-import ../rules/hem { Hem, Point }
+import ../rules/hem { Hem, Point, Spot }
 import ../rules/light { Plane, gather }
 import ../rules/samples { hem_through, level_hem }
 
@@ -62,7 +62,8 @@ test "two curtains give exactly the sum of their light" {
 }
 
 test "the lens maps the picture's corners and horizon to the sky, and back" {
-  expect small.point_at(0.5, 0.68) == Point { x: 0, y: 0 }
-  expect small.point_at(1.0, 0.0) == Point { x: 11_765, y: 10_000 }
+  expect small.spot_at(0.5, 0.68) == Spot { x: 0, y: 0 }
+  expect small.spot_at(1.0, 0.0) == Spot { x: 11_765, y: 10_000 }
+  expect small.spot_at(0.0, 1.0) == Spot { x: -11_765, y: -4706 }
   expect (small.pixel_of(small.place_of(123.0, 45.0)) - Vec2 { x: 123.0, y: 45.0 }).length() < 1e-9
 }

@@ -1,9 +1,9 @@
 import ./gust { Strength }
-import ./hem { Point }
+import ./hem { Spot }
 import ./samples { hem_through, level_hem }
 
 fn flick_at(x: Int, rightward: Int, strength: Strength = 60) -> Flick {
-  Flick { at: Point { x, y: 4200 }, rightward, upward: 0, strength }
+  Flick { at: Spot { x, y: 4200 }, rightward, upward: 0, strength }
 }
 
 fn blown(hem: Hem, flick: Flick) -> Curtain {

@@ -1,7 +1,7 @@
 // A gust of solar wind, and the train of curls that it sends along a hem.
 import shading
 import vectors { Vec2, vec2 }
-import ./hem { Across, Hem, Point, sky_height }
+import ./hem { Across, Hem, Spot, sky_height }
 
 // A gust has died away completely after this many milliseconds.
 pub const lifetime = 7000
@@ -15,13 +15,13 @@ pub type Strength = Int where 1 <= it <= 100
 pub type Heading = onward | back
 
 // What the watcher did: where the flick began, which way it went, and how hard.
-pub data Flick { at: Point, rightward: Across, upward: Across, strength: Strength }
+pub data Flick { at: Spot, rightward: Across, upward: Across, strength: Strength }
 
 // A quick, long flick is the strongest, and a tap still gives a breath of wind.
-pub fn Flick.between(from: Point, to: Point, milliseconds: F64) -> Flick {
+pub fn Flick.between(from: Spot, to: Spot, milliseconds: F64) -> Flick {
   claim result.at == from
 
-  speed = from.distance(to) / (max(milliseconds, 0.0) + 150.0)
+  speed = (to.place() - from.place()).length() / (max(milliseconds, 0.0) + 150.0)
   Flick {
     at: from,
     rightward: (to.x - from.x) / 2,
@@ -103,7 +103,7 @@ fn turned(arm: Vec2<F64>, angle: F64) -> Vec2<F64> {
 }
 
 test "a flick's strength goes by its speed" {
-  (from, to) = (Point { x: 0, y: 3000 }, Point { x: -3000, y: 3000 })
+  (from, to) = (Spot { x: 0, y: 3000 }, Spot { x: -3000, y: 3000 })
   expect Flick.between(from, from, 80.0).strength == 30
   expect Flick.between(from, to, 850.0).strength == 48
   expect Flick.between(from, to, 150.0)

@@ -26,27 +26,38 @@ pub Point is Json
 pub Point is Ordered
 
 // The point of the sky that's closest to a place, which may be in the lake or outside the window.
-pub fn Point.near(x: F64, y: F64) -> Point {
-  Point {
-    x: x.round().to_int_clamped(-farthest_sideways, farthest_sideways),
-    y: y.round().to_int_clamped(0, sky_height),
-  }
-}
+pub fn Point.near(x: F64, y: F64) -> Point { Spot.near(x, y).in_sky() }
 
 pub fn Point.place(self) -> Vec2<F64> { vec2(F64(@x), F64(@y)) }
 
-pub fn Point.squared_distance(self, other: Point) -> Int {
+pub fn Point.spot(self) -> Spot { Spot { x: @x, y: @y } }
+
+pub fn Point.squared_distance(self, other: Spot) -> Int {
   (@x - other.x) * (@x - other.x) + (@y - other.y) * (@y - other.y)
 }
 
-pub fn Point.distance(self, other: Point) -> F64 { F64(@squared_distance(other)).sqrt() }
+pub fn Point.distance(self, other: Point) -> F64 { F64(@squared_distance(other.spot())).sqrt() }
+
+// Where the watcher is pointing. Unlike a hem's point, it may be in the lake or above the window.
+pub data Spot { x: Across, y: Across }
+
+pub fn Spot.near(x: F64, y: F64) -> Spot {
+  Spot {
+    x: x.round().to_int_clamped(-farthest_sideways, farthest_sideways),
+    y: y.round().to_int_clamped(-farthest_sideways, farthest_sideways),
+  }
+}
+
+pub fn Spot.place(self) -> Vec2<F64> { vec2(F64(@x), F64(@y)) }
+
+pub fn Spot.in_sky(self) -> Point { Point { x: @x, y: @y.clamp(0, sky_height) } }
 
 pub data Hem { points: List<Point> } where fewest_points <= points.size <= most_points
 pub Hem is Json
 pub Hem is Ordered
 
 // The position, among the hem's points, of the one that's nearest to `target`.
-pub fn Hem.nearest_position(self, target: Point) -> Size {
+pub fn Hem.nearest_position(self, target: Spot) -> Size {
   claim result < @points.size
   claim every point in @points {
     @points[result].squared_distance(target) <= point.squared_distance(target)

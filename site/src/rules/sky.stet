@@ -1,7 +1,7 @@
 // All the curtains that are hanging, and which of them a gust reaches.
 import ./curtain { Curtain }
 import ./gust { Flick, Gust }
-import ./hem { Hem, Point }
+import ./hem { Hem, Spot }
 
 pub data Sky { curtains: List<Curtain> = [] }
 
@@ -10,7 +10,7 @@ pub fn Sky.hems(self) -> List<Hem> { @curtains.map(curtain => curtain.hem) }
 pub fn Sky.is_calm(self) -> Bool { @curtains.all(curtain => curtain.is_calm()) }
 
 // The position of the curtain whose drawn line comes nearest to `target`.
-pub fn Sky.nearest(self, target: Point) -> Size? {
+pub fn Sky.nearest(self, target: Spot) -> Size? {
   claim (result is none) == @curtains.is_empty()
   claim if result is some(found) { found < @curtains.size and @is_nearest(found, target) }
 
@@ -30,12 +30,12 @@ pub fn Sky.nearest(self, target: Point) -> Size? {
   found
 }
 
-fn rank(hem: Hem, target: Point) -> (Int, Hem) {
+fn rank(hem: Hem, target: Spot) -> (Int, Hem) {
   (hem.points[hem.nearest_position(target)].squared_distance(target), hem)
 }
 
 // Whether this curtain has a point that no point of any curtain is nearer than.
-spec fn Sky.is_nearest(self, position: Int, target: Point) -> Bool {
+spec fn Sky.is_nearest(self, position: Int, target: Spot) -> Bool {
   any closest in @curtains[position].hem.points {
     every other in @curtains {
       every point in other.hem.points {

@@ -1,4 +1,5 @@
 import ./gust { lifetime }
+import ./hem { Point }
 import ./samples { hem_through, level_hem }
 
 fn sky_of(hems: [Hem]) -> Sky {
@@ -8,7 +9,7 @@ fn sky_of(hems: [Hem]) -> Sky {
 }
 
 fn flick_at(x: Int, y: Int) -> Flick {
-  Flick { at: Point { x, y }, rightward: 500, upward: 0, strength: 60 }
+  Flick { at: Spot { x, y }, rightward: 500, upward: 0, strength: 60 }
 }
 
 fn stirred_hems(sky: Sky) -> List<Hem> {
@@ -51,9 +52,9 @@ fn plain_distance(hem: Hem, x: Int, y: Int) -> F64 {
   hem.points.map(point => F64(point.x - x).hypot(F64(point.y - y))).min() else panic("no points")
 }
 
-test "no curtain is nearer to a flick than the one that it stirs" (sketches: Sketches, at: Point) {
+test "no curtain is nearer to a flick than the one that it stirs" (sketches: Sketches, at: Spot) {
   hems = sketches.map(hem_of)
-  (x, y) = (at.x % 9000, at.y)
+  (x, y) = (at.x % 9000, at.y % 15_000)
   var sky = sky_of(hems), backward = sky_of(hems.reversed())
   sky.blow(flick_at(x, y))
   backward.blow(flick_at(x, y))

@@ -162,6 +162,16 @@ test "the eraser takes down the nearest curtain" {
   expect has_hem_at(tab, 400.0, 320.0) and not has_hem_at(tab, 400.0, 120.0)
 }
 
+test "a second finger's tap leaves the eraser's dotted line showing" {
+  tab = open_night()
+  draw_level(tab, 120.0)
+  tab.click("Erase")
+  tab.finger_down(sky(), 400.0, 150.0)
+  tab.finger_down(sky(), 600.0, 300.0, finger: 2)
+  tab.finger_up(finger: 2)
+  expect tab.count(css(".aim")) == 1
+}
+
 test "a dab, and a flick at an empty sky, each get a word of help" {
   tab = open_night()
   sweep(tab, [(400.0, 200.0), (405.0, 200.0)])

@@ -172,6 +172,35 @@ test "a second finger's tap leaves the eraser's dotted line showing" {
   expect tab.count(css(".aim")) == 1
 }
 
+// The points of the dotted line and of the flick's trail, where they show.
+fn guides(tab: BrowserTab) -> List<Text?> {
+  [".aim", ".trail"]
+    .filter(line => tab.count(css(line)) > 0)
+    .map(line => tab.attribute(css(line), "points"))
+}
+
+test "nothing that another pointer does changes where a tool is aimed" {
+  set_time_limit(120s)
+  tab = open_night()
+  draw_level(tab, 120.0)
+  draw_level(tab, 320.0)
+  tab.click(each("Wind", "Erase"))
+  tab.finger_down(sky(), 300.0, 150.0)
+  tab.finger_move(sky(), 400.0, 150.0)
+  before = guides(tab)
+  expect not before.is_empty()
+  always(
+    () => guides(tab) == before,
+    () => {
+      tab.finger_down(sky(), 600.0, 300.0, finger: 2)
+      tab.finger_move(sky(), 500.0, 330.0, finger: 2)
+      tab.finger_up(finger: 2)
+      sweep(tab, [(200.0, 330.0), (300.0, 330.0)])
+      tab.hover("Shutter")
+    },
+  )
+}
+
 test "a dab, and a flick at an empty sky, each get a word of help" {
   tab = open_night()
   sweep(tab, [(400.0, 200.0), (405.0, 200.0)])

@@ -90,7 +90,9 @@ pub fn lose(event: PointerEvent) {
 
 pub fn cancel() { @gesture = none }
 
-pub fn leave() { @pointer_at = none }
+pub fn leave(event: PointerEvent) {
+  if not is_another_pointer(event) { @pointer_at = none }
+}
 
 fn is_another_pointer(event: PointerEvent) -> Bool {
   @gesture is some(gesture) and gesture.pointer != event.id

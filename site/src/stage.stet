@@ -148,7 +148,7 @@ pub view Stage() {
     on.pointermove={for spot in path_of(event) { hand.move(event, spot) }}
     on.pointerup={hand.lift(event, spot_of(event))}
     on.pointercancel={hand.lose(event)}
-    on.pointerleave={hand.leave()}
+    on.pointerleave={hand.leave(event)}
   ></canvas>
   <Guides/>
   if exposure.shutter.is_open() { <div class="viewfinder"></div> }

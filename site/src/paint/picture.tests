@@ -63,6 +63,15 @@ test "no curtain darkens a pixel of any sky" (others: Sketches, another: Sketch,
   expect every i in 0..before.pixels.size { after.pixels[i] >= before.pixels[i] }
 }
 
+test "a curtain shines whatever its length, from the shortest to the longest" {
+  length = each(hem.fewest_points, 100, 600, hem.most_points)
+  corners = List.filled_by(10, i => (if i % 2 == 0 { -5000 } else { 5000 }, 3000 + 500 * i))
+  curtain = Curtain { hem: Hem { points: hem_through(corners).points[..length] } }
+  view = small_scenery()
+  (dark, lit) = (paint([], view, 3.0).pixels, paint([curtain], view, 3.0).pixels)
+  expect any i in 0..lit.size { lit[i] > Int(dark[i]) + 30 }
+}
+
 test "twelve curtains on one line each add light" {
   view = small_scenery()
   frames = List.filled_by(13, count => paint(List.filled(count, three_curtains()[1]), view, 3.0))

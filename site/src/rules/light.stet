@@ -41,6 +41,10 @@ pub type Plane = List<List<u32>>
 pub data Light { nitrogen: Plane, green: Plane, red: Plane }
 
 pub fn Light.of(sheets: [Sheet], grid: Grid) -> Light {
+  claim is_sum_of(result.nitrogen, sheets, :nitrogen, grid)
+  claim is_sum_of(result.green, sheets, :green_oxygen, grid)
+  claim is_sum_of(result.red, sheets, :red_oxygen, grid)
+
   Light {
     nitrogen: gather(sheets, :nitrogen, grid),
     green: gather(sheets, :green_oxygen, grid),

@@ -162,7 +162,9 @@ view Guides() {
     preserveAspectRatio="none"
     aria-hidden="true"
   >
-    if hand.aimed_at is some(hem) { <polyline class="aim" points={outline(hem.points.map(point => point.spot()))}/> }
+    if hand.aimed_at is some(hem) {
+      <polyline class="aim" points={outline(hem.points.map(point => point.spot()))}/>
+    }
     if hand.flick_trail is some(trail) { <polyline class="trail" points={outline(trail)}/> }
   </svg>
 }

@@ -26,15 +26,30 @@ export async function with_page(steps) {
   }, time_limit);
 
   const address = await serve(process.env.SITE);
-  const page = await open_tab(start_chromium());
+  const profile = fs.mkdtempSync(path.join(os.tmpdir(), "aurora-"));
+  process.on("SIGTERM", () => process.exit(1)).on("SIGINT", () => process.exit(1));
+  process.on("exit", () => fs.rmSync(profile, { recursive: true, force: true, maxRetries: 10 }));
+  await steps(await visit(address, profile));
+  process.exit(0);
+}
+
+async function visit(address, profile) {
+  const browser = start_chromium(profile);
+  const page = await open_tab(browser);
   await page.send("Page.addScriptToEvaluateOnNewDocument", {
     source: `localStorage.drawing ??= '{"hems":[]}'`,
   });
 
   await page.send("Page.navigate", { url: address });
   await page.until(`document.querySelector("canvas")?.width === 800`);
-  await steps(page);
-  process.exit(0);
+
+  // Gives the page as it opens in a new browser, with only what this one had put on the disk.
+  async function kill_and_reopen() {
+    await browser.kill();
+    return visit(address, profile);
+  }
+
+  return { ...page, kill_and_reopen };
 }
 
 async function serve(folder) {
@@ -59,20 +74,22 @@ function find_chromium() {
   return found;
 }
 
-// Gives a function that sends a DevTools command, and a map in which to put listeners by event.
-function start_chromium() {
-  const profile = fs.mkdtempSync(path.join(os.tmpdir(), "aurora-"));
+// Gives a function that sends a DevTools command, a map in which to put listeners by event, and a
+// function that kills the browser.
+function start_chromium(profile) {
   const flags = ["--headless", "--remote-debugging-pipe", `--user-data-dir=${profile}`];
 
   // Chromium refuses to start its sandbox for root.
   if (process.getuid() === 0) flags.push("--no-sandbox");
   const stdio = ["ignore", "ignore", "ignore", "pipe", "pipe"];
   const chromium = spawn(find_chromium(), flags, { stdio, detached: true });
-  process.on("SIGTERM", () => process.exit(1)).on("SIGINT", () => process.exit(1));
-  process.on("exit", () => {
+  process.prependListener("exit", kill);
+
+  function kill() {
+    process.off("exit", kill);
     process.kill(-chromium.pid, "SIGKILL");
-    fs.rmSync(profile, { recursive: true, force: true, maxRetries: 10 });
-  });
+    return once(chromium, "exit");
+  }
 
   const waiting = [];
   const listeners = new Map();
@@ -93,7 +110,7 @@ function start_chromium() {
       chromium.stdio[3].write(JSON.stringify({ id, method, params, sessionId }) + "\0");
     });
 
-  return { send, listeners };
+  return { send, listeners, kill };
 }
 
 async function open_tab(browser) {
@@ -112,6 +129,18 @@ async function open_tab(browser) {
     while (!(await run(condition))) await sleep(50);
   }
 
+  // Presses the mouse at the first of these places, and lets go at the last.
+  async function sweep(...places) {
+    const mouse = (type, [x, y]) =>
+      send("Input.dispatchMouseEvent", { type, x, y, button: "left", clickCount: 1 });
+    await mouse("mousePressed", places[0]);
+    for (const place of places) await mouse("mouseMoved", place);
+    await mouse("mouseReleased", places.at(-1));
+  }
+
+  const curtain_count = () =>
+    run(`Number(document.querySelector("canvas").ariaLabel.match(/\\d+/))`);
+
   await send("Page.enable");
   await send("Emulation.setDeviceMetricsOverride", {
     width: 800,
@@ -120,5 +149,5 @@ async function open_tab(browser) {
     mobile: false,
   });
 
-  return { send, next, run, until };
+  return { send, next, run, until, sweep, curtain_count };
 }

@@ -5,11 +5,41 @@ import assert from "node:assert/strict";
 import { setTimeout as sleep } from "node:timers/promises";
 import { with_page } from "./helpers/chromium.mjs";
 
+const draw = (page, y) => page.sweep([150, y], [650, y]);
+
+const press = (page, key, modifiers = 0) =>
+  page.send("Input.dispatchKeyEvent", { type: "keyDown", key, modifiers });
+
+const [ctrl, shift] = [2, 8];
+
+async function in_turn(page, ...keys) {
+  for (const key of keys) await press(page, ...key);
+}
+
+// Every way to change the sky, each with the number of curtains that it leaves.
+const changes = [
+  ["a stroke", 1, (page) => draw(page, 280)],
+  ["Surprise", 2, (page) => press(page, "n")],
+  ["a stroke on a sky that came back", 3, (page) => draw(page, 120)],
+  ["the eraser", 2, (page) => press(page, "e").then(() => page.sweep([400, 120]))],
+  ["Clear", 0, (page) => press(page, "c")],
+  ["Undo", 2, (page) => in_turn(page, ["n"], ["c"], ["z", ctrl])],
+  ["Redo", 0, (page) => in_turn(page, ["c"], ["z", ctrl], ["Z", ctrl | shift])],
+];
+
 await with_page(async (page) => {
-  await page.sweep([150, 280], [650, 280]);
-  assert.equal(await page.curtain_count(), 1);
-  await sleep(2000);
-  page = await page.kill_and_reopen();
-  await sleep(1000);
-  assert.equal(await page.curtain_count(), 1, "the stroke was lost");
+  for (const [name, count, make_change] of changes) {
+    await make_change(page);
+    assert.equal(await page.curtain_count(), count, `${name} didn't work`);
+    await sleep(2000);
+    page = await page.kill_and_reopen();
+
+    // What the crash took comes back a moment after the page opens.
+    for (let tries = 0; tries < 10; tries++) {
+      await sleep(1000);
+      if ((await page.curtain_count()) === count) break;
+    }
+
+    assert.equal(await page.curtain_count(), count, `${name} was lost`);
+  }
 });

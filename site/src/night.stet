@@ -17,7 +17,16 @@ const opening_seed = 9
 data Drawing { hems: List<Hem> = [] } where hems.size <= most_curtains
 Drawing is Json
 
-live saved = storage.slot("drawing", Drawing {}, on.outside_change: take_up_saved())
+// This area outlasts a killed browser. What that took comes back just after the page opens, as an
+// outside change, so nothing is saved until the watcher changes the sky.
+live saved = storage.slot("sky", Drawing {}, area: :unsent, on.outside_change: take_up_saved())
+
+// Where earlier versions of the page kept the sky. It stands in until there's one in `saved`.
+live inherited = storage.slot(
+  "drawing",
+  Drawing {},
+  on.outside_change: if @saved.found is none { take_up_saved() },
+)
 
 pub var sky = Sky {}
 var history = undo.History<List<Hem>>.new(max_steps: 100)
@@ -37,14 +46,14 @@ pub live can_redo = @history.can_redo()
 
 // A first visit opens on an aurora that's already up. `half_width` is the view's, in sky units.
 pub fn begin(half_width: F64) {
-  if @saved.found is not none { return take_up_saved() }
+  if @saved.found is not none or @inherited.found is not none { return take_up_saved() }
   @sky.hang(forms.compose(@form, opening_seed, half_width))
   welcome_breeze()
 }
 
 // This tab's history no longer applies, and Undo would erase another tab's work.
 fn take_up_saved() {
-  @sky.hang(@saved.value.hems)
+  @sky.hang((@saved.found else @inherited.value).hems)
   @history.clear()
 }
 

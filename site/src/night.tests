@@ -1,4 +1,4 @@
-import test_tabs { open_tab, wait }
+import test_tabs { TabStorageArea, open_tab, wait }
 import ./watcher { curtain_count, draw_level, has_hem_at, open_first_visit, open_night, sweep }
 
 with test_tabs
@@ -28,6 +28,33 @@ test "the sky is still there after a reload" {
   expect curtain_count(tab) == 1 and has_hem_at(tab, 400.0, 280.0)
 }
 
+// Two level lines, as the page used to store them. They're 280 and 120 pixels down a test's window.
+fn old_sky() -> Text {
+  hems = [3137, 7059].map(y => {
+    points = List.filled_by(200, i => json.fill(`{"x":?,"y":?}`, 60 * i - 6000, y))
+    `{"points":[` + points.join(",") + "]}"
+  })
+
+  `{"hems":[` + hems.join(",") + "]}"
+}
+
+test "a sky that an earlier version stored opens with nothing to undo, until it's changed" {
+  tab = open_night()
+  tab.store(:local, "drawing", old_sky())
+  for _ in 0..2 {
+    wait(300ms)
+    expect curtain_count(tab) == 2 and tab.is_disabled("Undo")
+    expect has_hem_at(tab, 400.0, 280.0) and has_hem_at(tab, 400.0, 120.0)
+    tab.reload()
+  }
+
+  wait(300ms)
+  tab.click("Clear")
+  tab.reload()
+  wait(300ms)
+  expect curtain_count(tab) == 0
+}
+
 test "a full sky refuses another curtain, and loses none" {
   set_time_limit(120s)
   tab = open_night()
@@ -54,7 +81,8 @@ test "two tabs share one sky, and neither can undo the other's work" {
 
 test "a saved sky that has been damaged doesn't stop the page" {
   tab = open_night()
-  tab.store(:local, "drawing", `{"hems":[{"points":[{"x":0,"y":0}]}]}`)
+  (area, key) = each((TabStorageArea.local, "drawing"), (TabStorageArea.unsent, "sky"))
+  tab.store(area, key, `{"hems":[{"points":[{"x":0,"y":0}]}]}`)
   tab.reload()
   wait(300ms)
   before = curtain_count(tab)

@@ -1,7 +1,21 @@
-import test_tabs { TabStorageArea, open_tab, wait }
-import ./watcher { curtain_count, draw_level, has_hem_at, open_first_visit, open_night, sweep }
+import test_tabs { BrowserTab, TabStorageArea, css, wait }
+import ./watcher {
+  curtain_count, draw_level, has_hem_at, open_another_tab, open_first_visit, open_night, reload,
+  sky, sweep,
+}
 
 with test_tabs
+
+const levels = [120.0, 220.0, 320.0]
+
+// The drawn line that's nearest to each of these levels, as the eraser outlines it.
+fn lines_in(tab: BrowserTab, heights: [F64]) -> List<Text> {
+  tab.press("e")
+  heights.map(y => {
+    tab.point_at(sky(), 400.0, y)
+    tab.attribute(css(".aim"), "points") else panic("the outline has no points")
+  })
+}
 
 test "Undo takes back a curtain, an erasure and a clearing, in turn" {
   tab = open_night()
@@ -23,8 +37,7 @@ test "Undo takes back a curtain, an erasure and a clearing, in turn" {
 test "the sky is still there after a reload" {
   tab = open_night()
   draw_level(tab, 280.0)
-  tab.reload()
-  wait(300ms)
+  reload(tab)
   expect curtain_count(tab) == 1 and has_hem_at(tab, 400.0, 280.0)
 }
 
@@ -41,17 +54,15 @@ fn old_sky() -> Text {
 test "a sky that an earlier version stored opens with nothing to undo, until it's changed" {
   tab = open_night()
   tab.store(:local, "drawing", old_sky())
+  wait(100ms)
   for _ in 0..2 {
-    wait(300ms)
     expect curtain_count(tab) == 2 and tab.is_disabled("Undo")
     expect has_hem_at(tab, 400.0, 280.0) and has_hem_at(tab, 400.0, 120.0)
-    tab.reload()
+    reload(tab)
   }
 
-  wait(300ms)
   tab.click("Clear")
-  tab.reload()
-  wait(300ms)
+  reload(tab)
   expect curtain_count(tab) == 0
 }
 
@@ -70,21 +81,47 @@ test "a full sky refuses another curtain, and loses none" {
 test "two tabs share one sky, and neither can undo the other's work" {
   first = open_night()
   draw_level(first, 120.0)
-  second = open_tab("/")
-  second.resize(800, 600)
-  second.set_frame_rate(10)
-  wait(300ms)
+  second = open_another_tab()
   draw_level(second, 320.0)
   expect curtain_count(first) == 2 and curtain_count(second) == 2
   expect first.is_disabled("Undo") and second.is_enabled("Undo")
+}
+
+test "Surprise can still be undone after a reload, and redone after another" {
+  set_time_limit(120s)
+  tab = open_night()
+  for y in levels { draw_level(tab, y) }
+  drawn = lines_in(tab, levels)
+  for _ in 0..2 { tab.click("Surprise") }
+  reload(tab)
+  expect tab.is_enabled("Undo")
+  for _ in 0..2 { tab.click("Undo") }
+  expect curtain_count(tab) == 3 and lines_in(tab, levels) == drawn
+  tab.click("Undo")
+  expect curtain_count(tab) == 2 and lines_in(tab, levels[..2]) == drawn[..2]
+  reload(tab)
+  tab.press("ctrl+shift+z")
+  expect curtain_count(tab) == 3 and lines_in(tab, levels) == drawn
+}
+
+test "Clear can be undone from another tab, after its own has closed" {
+  set_time_limit(120s)
+  first = open_night()
+  for y in levels { draw_level(first, y) }
+  drawn = lines_in(first, levels)
+  second = open_another_tab()
+  second.click("Clear")
+  second.close()
+  expect curtain_count(first) == 0 and first.is_enabled("Undo")
+  first.click("Undo")
+  expect curtain_count(first) == 3 and lines_in(first, levels) == drawn
 }
 
 test "a saved sky that has been damaged doesn't stop the page" {
   tab = open_night()
   (area, key) = each((TabStorageArea.local, "drawing"), (TabStorageArea.unsent, "sky"))
   tab.store(area, key, `{"hems":[{"points":[{"x":0,"y":0}]}]}`)
-  tab.reload()
-  wait(300ms)
+  reload(tab)
   before = curtain_count(tab)
   draw_level(tab, 280.0)
   expect curtain_count(tab) == before + 1
@@ -94,8 +131,7 @@ test "a first visit opens on an aurora, but a sky that was cleared stays dark" {
   tab = open_first_visit()
   expect curtain_count(tab) == 2
   tab.click("Clear")
-  tab.reload()
-  wait(300ms)
+  reload(tab)
   expect curtain_count(tab) == 0
 }
 

@@ -12,6 +12,13 @@ pub fn open_night() -> BrowserTab {
   visit_in(tab)
 }
 
+pub fn open_another_tab() -> BrowserTab { visit_in(open_blank_tab()) }
+
+pub fn reload(tab: BrowserTab) {
+  tab.reload()
+  wait(300ms)
+}
+
 // The horizon of this window is at y = 408.
 fn visit_in(tab: BrowserTab) -> BrowserTab {
   tab.resize(800, 600)

@@ -1,25 +1,25 @@
 // The sky that the page shows, and the ways in which it changes.
-import json { Json }
 import storage
-import extra/undo
 import widgets/toasts
 import ./rules/forms { Form }
 import ./rules/gust { Flick }
 import ./rules/hem { Hem, Point, Spot }
+import ./rules/history { Drawing, History, most_curtains }
+import ./rules/history_text
 import ./rules/sky { Sky }
-
-// More than this would be slow to paint, and would add up to a white sky.
-const most_curtains = 12
 
 const opening_seed = 9
 
-// What the watcher has drawn, which is kept for the next visit.
-data Drawing { hems: List<Hem> = [] } where hems.size <= most_curtains
-Drawing is Json
-
 // This area outlasts a killed browser. What that took comes back just after the page opens, as an
 // outside change, so nothing is saved until the watcher changes the sky.
-live saved = storage.slot("sky", Drawing {}, area: :unsent, on.outside_change: take_up_saved())
+live saved = storage.slot(
+  "sky",
+  History {},
+  from_text: history_text.read,
+  to_text: history_text.write,
+  area: :unsent,
+  on.outside_change: take_up_saved(),
+)
 
 // Where earlier versions of the page kept the sky. It stands in until there's one in `saved`.
 live inherited = storage.slot(
@@ -29,7 +29,9 @@ live inherited = storage.slot(
 )
 
 pub var sky = Sky {}
-var history = undo.History<List<Hem>>.new(max_steps: 100)
+
+// The sky's drawn lines, with their steps. `saved` has fewer steps if the browser is short of room.
+var history = History {}
 
 // The form of the last sky that the page drew by itself.
 var form = Form.river
@@ -47,26 +49,49 @@ pub live can_redo = @history.can_redo()
 // A first visit opens on an aurora that's already up. `half_width` is the view's, in sky units.
 pub fn begin(half_width: F64) {
   if @saved.found is not none or @inherited.found is not none { return take_up_saved() }
-  @sky.hang(forms.compose(@form, opening_seed, half_width))
+  take_up(History { drawing: Drawing { hems: forms.compose(@form, opening_seed, half_width) } })
   welcome_breeze()
 }
 
-// This tab's history no longer applies, and Undo would erase another tab's work.
 fn take_up_saved() {
-  @sky.hang((@saved.found else @inherited.value).hems)
-  @history.clear()
+  take_up(@saved.found else History { drawing: @inherited.value })
 }
 
-fn show(hems: [Hem]) {
-  @sky.hang(hems)
-  @saved.set(Drawing { hems })
+fn take_up(history: History) {
+  @history = history
+  @sky.hang(history.drawing.hems)
+}
+
+// Every change begins with this, since a tab that was frozen may not have heard of another's.
+fn catch_up() { @saved.read_again() }
+
+fn show_and_save() {
+  @sky.hang(@history.drawing.hems)
+  if not save(@history) { save_what_fits() }
+}
+
+// Saves the sky with as many of its nearest steps as there's room for, which may be none.
+fn save_what_fits() {
+  // The slot keeps a copy here of steps that it couldn't read, and those mustn't crowd out the sky.
+  _ = Storage.set(:unsent, "sky.replaced", none)
+
+  var fitting = 0, too_many = @history.reach() + 1
+  while too_many - fitting > 1 {
+    reach = (fitting + too_many) / 2
+    if save(@history.within(reach)) { fitting = reach } else { too_many = reach }
+  }
+
+  _ = save(@history.within(fitting))
+}
+
+fn save(history: History) -> Bool {
+  @saved.set(history)
+  not @saved.has_failed
 }
 
 // Makes a change that can be undone.
 fn redraw(hems: [Hem]) {
-  if hems == @sky.hems() { return }
-  @history.record(@sky.hems())
-  show(hems)
+  if @history.change(Drawing { hems }) { show_and_save() }
 }
 
 // Whether there's room for another curtain. If there isn't, this says so.
@@ -77,32 +102,38 @@ pub fn check_for_room() -> Bool {
 }
 
 pub fn hang(hem: Hem) {
+  catch_up()
   if check_for_room() { redraw(@sky.hems() + [hem]) }
 }
 
 pub fn take_down(near: Spot) {
+  catch_up()
   position = @sky.nearest(near) else return
   var hems = @sky.hems()
   _ = hems.remove(position)
   redraw(hems)
 }
 
-pub fn clear() { redraw([]) }
+pub fn clear() {
+  catch_up()
+  redraw([])
+}
 
 pub fn surprise(half_width: F64) {
+  catch_up()
   @form = Form.all[(Int(@form) + 1) % Form.all.size]
   redraw(forms.compose(@form, Random.below(1_000_000), half_width))
   welcome_breeze()
 }
 
 pub fn step_back() {
-  var hems = @sky.hems()
-  if @history.undo(edit hems) { show(hems) }
+  catch_up()
+  if @history.undo() { show_and_save() }
 }
 
 pub fn step_forward() {
-  var hems = @sky.hems()
-  if @history.redo(edit hems) { show(hems) }
+  catch_up()
+  if @history.redo() { show_and_save() }
 }
 
 pub fn blow(flick: Flick) {

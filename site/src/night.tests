@@ -1,3 +1,4 @@
+import json
 import test_tabs { BrowserTab, TabStorageArea, css, wait }
 import ./watcher {
   curtain_count, draw_level, has_hem_at, open_another_tab, open_first_visit, open_night, reload,
@@ -78,13 +79,24 @@ test "a full sky refuses another curtain, and loses none" {
   expect curtain_count(tab) == 12 and not has_hem_at(tab, 400.0, 320.0)
 }
 
-test "two tabs share one sky, and neither can undo the other's work" {
+test "two tabs share one sky, and either can undo or redo the other's work" {
+  set_time_limit(120s)
   first = open_night()
-  draw_level(first, 120.0)
   second = open_another_tab()
+  draw_level(first, 120.0)
   draw_level(second, 320.0)
   expect curtain_count(first) == 2 and curtain_count(second) == 2
-  expect first.is_disabled("Undo") and second.is_enabled("Undo")
+  first.click("Undo")
+  wait(100ms)
+  for tab in [first, second] {
+    expect curtain_count(tab) == 1 and has_hem_at(tab, 400.0, 120.0)
+  }
+
+  second.press("ctrl+shift+z")
+  wait(100ms)
+  for tab in [first, second] {
+    expect curtain_count(tab) == 2 and has_hem_at(tab, 400.0, 320.0)
+  }
 }
 
 test "Surprise can still be undone after a reload, and redone after another" {

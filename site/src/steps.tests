@@ -66,3 +66,62 @@ test "two tabs move along one list of the skies that have hung" {
     }
   }
 }
+
+test "a tab that missed another's change carries on from it" {
+  set_time_limit(120s)
+  tab = slowed(open_night())
+  tab.press("n")
+  behind = tab.stored(:unsent, "sky")
+  sweep(tab, [(300.0, 100.0), (400.0, 100.0)])
+  sweep(tab, [(300.0, 200.0), (400.0, 200.0)])
+  tab.press("ctrl+z")
+  ahead = tab.stored(:unsent, "sky")
+  tab.store(:unsent, "sky", behind)
+  tab.store(:unsent, "sky", ahead, is_heard: false)
+  expect curtain_count(tab) == 2
+
+  (key, count, way_back) = each(
+    ("d", 4, "ctrl+z"),
+    ("e", 2, "ctrl+z"),
+    ("c", 0, "ctrl+z"),
+    ("n", 2, "ctrl+z"),
+    ("ctrl+z", 2, "ctrl+shift+z"),
+    ("ctrl+shift+z", 4, "ctrl+z"),
+  )
+  tab.press(key)
+  if key is "d" | "e" { sweep(tab, [(300.0, 300.0), (400.0, 300.0)]) }
+  expect curtain_count(tab) == count
+  tab.press(way_back)
+  expect curtain_count(tab) == 3
+}
+
+test "a hundred steps outlast a reload, and a lone tab has them even if nothing can be stored" {
+  set_time_limit(240s)
+  tab = slowed(open_night())
+  is_full = each(false, true)
+  tab.set_storage_full(is_full)
+  for _ in 0..50 {
+    tab.press("n")
+    tab.press("c")
+  }
+
+  expect tab.is_visible("Your changes couldn't be saved on this device.") == is_full
+  if not is_full { reload(tab) }
+  for step in 1..=100 {
+    tab.press("ctrl+z")
+    expect curtain_count(tab) == 2 * (step % 2)
+  }
+
+  expect tab.is_disabled("Undo")
+}
+
+test "a sky whose steps are damaged opens with those that can be read" {
+  tab = slowed(open_night())
+  for y in [100.0, 200.0, 300.0] { sweep(tab, [(300.0, y), (400.0, y)]) }
+  stored = tab.stored(:unsent, "sky") else panic("nothing was stored")
+  tab.store(:unsent, "sky", stored.replace(`"place":-2,`, "\"junk"))
+  reload(tab)
+  expect curtain_count(tab) == 3
+  tab.click("Undo")
+  expect curtain_count(tab) == 2 and tab.is_disabled("Undo")
+}

@@ -3,28 +3,20 @@
 // change to the sky that's two seconds old has to outlast the browser's being killed.
 import assert from "node:assert/strict";
 import { setTimeout as sleep } from "node:timers/promises";
-import { with_page } from "./helpers/chromium.mjs";
+import { ctrl, shift, with_page } from "./helpers/chromium.mjs";
 
 const draw = (page, y) => page.sweep([150, y], [650, y]);
 
-const press = (page, key, modifiers = 0) =>
-  page.send("Input.dispatchKeyEvent", { type: "keyDown", key, modifiers });
-
-const [ctrl, shift] = [2, 8];
-
-async function in_turn(page, ...keys) {
-  for (const key of keys) await press(page, ...key);
-}
-
-// Every way to change the sky, each with the number of curtains that it leaves.
+// Every way to change the sky, each with the number of curtains that it leaves. The last two
+// need the steps to have come back too.
 const changes = [
   ["a stroke", 1, (page) => draw(page, 280)],
-  ["Surprise", 2, (page) => press(page, "n")],
+  ["Surprise", 2, (page) => page.press("n")],
   ["a stroke on a sky that came back", 3, (page) => draw(page, 120)],
-  ["the eraser", 2, (page) => press(page, "e").then(() => page.sweep([400, 120]))],
-  ["Clear", 0, (page) => press(page, "c")],
-  ["Undo", 2, (page) => in_turn(page, ["n"], ["c"], ["z", ctrl])],
-  ["Redo", 0, (page) => in_turn(page, ["c"], ["z", ctrl], ["Z", ctrl | shift])],
+  ["the eraser", 2, (page) => page.press("e").then(() => page.sweep([400, 120]))],
+  ["Clear", 0, (page) => page.press("c")],
+  ["Undo", 2, (page) => page.press("z", ctrl)],
+  ["Redo", 0, (page) => page.press("Z", ctrl | shift)],
 ];
 
 await with_page(async (page) => {

@@ -2,9 +2,9 @@
 // A browser sends a page one pointermove a frame, however many moves there were. A stroke has to
 // follow them all, or a slow device cuts its corners.
 import assert from "node:assert/strict";
-import { with_page } from "./helpers/chromium.mjs";
+import { stored_drawing, with_page } from "./helpers/chromium.mjs";
 
-const stored_hems = `JSON.parse(localStorage["stet-account/:unsent/sky"]).hems`;
+const stored_hems = `JSON.parse(${stored_drawing}).hems`;
 
 // Each kind of pointer, as the DevTools commands that press, move and lift it.
 const pointers = { mouse: mouse_like("mouse"), pen: mouse_like("pen"), finger: finger() };

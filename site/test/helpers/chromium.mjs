@@ -10,6 +10,15 @@ import { setTimeout as sleep } from "node:timers/promises";
 
 const time_limit = 120_000;
 
+const is_painted = `document.querySelector("canvas")?.width === 800`;
+
+// The key of the sky in local storage, and an expression for its drawing, which is the first line.
+export const sky_key = "stet-account/:unsent/sky";
+export const stored_drawing = `localStorage["${sky_key}"].split("\\n")[0]`;
+
+// The modifiers of a key.
+export const [ctrl, shift] = [2, 8];
+
 const content_types = {
   ".css": "text/css",
   ".html": "text/html",
@@ -41,7 +50,12 @@ async function visit(address, profile) {
   });
 
   await page.send("Page.navigate", { url: address });
-  await page.until(`document.querySelector("canvas")?.width === 800`);
+  await page.until(is_painted);
+
+  async function reload() {
+    await Promise.all([page.next("Page.loadEventFired"), page.send("Page.reload")]);
+    await page.until(is_painted);
+  }
 
   // Gives the page as it opens in a new browser, with only what this one had put on the disk.
   async function kill_and_reopen() {
@@ -49,7 +63,7 @@ async function visit(address, profile) {
     return visit(address, profile);
   }
 
-  return { ...page, kill_and_reopen };
+  return { ...page, reload, kill_and_reopen };
 }
 
 async function serve(folder) {
@@ -138,6 +152,9 @@ async function open_tab(browser) {
     await mouse("mouseReleased", places.at(-1));
   }
 
+  const press = (key, modifiers = 0) =>
+    send("Input.dispatchKeyEvent", { type: "keyDown", key, modifiers });
+
   const curtain_count = () =>
     run(`Number(document.querySelector("canvas").ariaLabel.match(/\\d+/))`);
 
@@ -149,5 +166,5 @@ async function open_tab(browser) {
     mobile: false,
   });
 
-  return { send, next, run, until, sweep, curtain_count };
+  return { send, next, run, until, sweep, press, curtain_count };
 }

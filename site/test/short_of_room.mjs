@@ -1,0 +1,74 @@
+#!/usr/bin/env node
+// When the browser is short of room, the furthest steps go first, and the sky is never refused for
+// their sake. A page test can only refuse every write, so this fills the real storage.
+import assert from "node:assert/strict";
+import { ctrl, shift, sky_key, stored_drawing, with_page } from "./helpers/chromium.mjs";
+
+// Fills the storage, all but this many characters.
+const leave_room = (page, room) =>
+  page.run(`{
+    localStorage.filler = "";
+    for (let size = 1 << 23; size >= 1; size /= 2) {
+      try { localStorage.filler += "x".repeat(size); } catch {}
+    }
+    localStorage.filler = localStorage.filler.slice(${room});
+  }`);
+
+const stored_hems = async (page) => JSON.parse(await page.run(stored_drawing)).hems;
+
+// The drawings that pressing a key brings, until one more press changes nothing.
+async function walk(page, ...key) {
+  const drawings = [await page.run(stored_drawing)];
+  for (;;) {
+    await page.press(...key);
+    const drawing = await page.run(stored_drawing);
+    if (drawing === drawings.at(-1)) return drawings.slice(1);
+    drawings.push(drawing);
+  }
+}
+
+async function draw_and_expect_stored(page, y) {
+  const before = await stored_hems(page);
+  await page.sweep([150, y], [650, y]);
+  const after = await stored_hems(page);
+  assert.deepEqual(after.slice(0, -1), before, "the sky was refused");
+  assert.ok(!(await page.run(`document.body.innerText.includes("couldn't be saved")`)));
+}
+
+await with_page(async (page) => {
+  // A surprise takes from 10,000 to 25,000 characters, so some 12 of these 24 fit.
+  await leave_room(page, 200_000);
+  const drawings = [`{"hems":[]}`];
+  for (let i = 0; i < 24; i++) {
+    await page.press("n");
+    drawings.push(await page.run(stored_drawing));
+  }
+
+  assert.equal(new Set(drawings).size, 25, "a sky was refused");
+  assert.ok((await page.run(`localStorage["${sky_key}"].length`)) > 175_000, "room was wasted");
+
+  // A lone tab still has every step, and after a reload it has the nearest.
+  const earlier = drawings.slice(0, -1).reverse();
+  assert.deepEqual(await walk(page, "z", ctrl), earlier);
+  assert.deepEqual(await walk(page, "Z", ctrl | shift), drawings.slice(1));
+  await page.reload();
+  const kept = await walk(page, "z", ctrl);
+  assert.ok(kept.length >= 6 && kept.length < 24, `${kept.length} steps were kept`);
+  assert.deepEqual(kept, earlier.slice(0, kept.length));
+  await walk(page, "Z", ctrl | shift);
+
+  // With no room at all, a new curtain takes that of the steps.
+  await leave_room(page, 0);
+  await draw_and_expect_stored(page, 120);
+
+  // So it does if they're steps that couldn't be read.
+  await page.run(`{
+    delete localStorage.filler;
+    localStorage["${sky_key}"] = localStorage["${sky_key}"].replaceAll("place", "junk");
+  }`);
+
+  await page.reload();
+  await draw_and_expect_stored(page, 200);
+  await leave_room(page, 0);
+  await draw_and_expect_stored(page, 280);
+});

@@ -80,4 +80,7 @@ dialog h2 {
 @media (max-width: 480px) {
   .masthead { padding: 0.75rem 0.75rem 0 1rem }
   h1 { font-size: 1.05rem }
+
+  /* This is the least that a finger can tap easily. */
+  button { min-width: 44px; min-height: 44px }
 }

@@ -1,7 +1,7 @@
-import test_tabs { css, wait }
+import test_tabs { BrowserTab, css, wait }
 import ./watcher {
-  curtain_count, draw_level, expose, has_hem_at, is_green, open_first_visit, open_night, sky,
-  snapshot, start_sweep, sweep,
+  curtain_count, draw_level, expose, has_hem_at, is_green, open_first_visit, open_night,
+  open_on_phone, sky, snapshot, start_sweep, sweep,
 }
 
 with test_tabs
@@ -144,9 +144,10 @@ test "a dense screen gets a sharper picture, with the line still under the point
   expect tab.attribute(sky(), "width") == "1200" and has_hem_at(tab, 400.0, 180.0)
 }
 
-test "the controls and a new photo fit on a phone, clear of each other" {
+test "the controls and a new photo fit in the window, clear of each other" {
+  set_time_limit(120s)
   tab = open_night()
-  (width, height) = each((320, 568), (390, 800), (800, 380))
+  (width, height) = each((320, 568), (390, 800), (421, 800), (800, 380), (1090, 600), (1141, 600))
   tab.resize(width, height)
   expose(tab, 200ms)
   wait(1s)
@@ -155,6 +156,36 @@ test "the controls and a new photo fit on a phone, clear of each other" {
     expect box.x >= 0.0 and box.x + box.width <= F64(width)
     expect box.y >= 0.0 and box.y + box.height <= F64(height)
     expect not boxes[..i].any(other => other.overlaps(box))
+  }
+}
+
+fn expect_easy_to_tap(tab: BrowserTab, selector: Str, width: Int) {
+  boxes = tab.bounding_boxes(css(selector))
+  for i, box in boxes {
+    expect box.width >= 44.0 and box.height >= 44.0
+    expect box.x >= 0.0 and box.x + box.width <= F64(width)
+    expect box.y >= 0.0 and box.y + box.height <= 568.0
+    expect not boxes[..i].any(other => other.overlaps(box))
+  }
+
+  expect not tab.overflows_horizontally(css(selector))
+}
+
+test "in a narrow window, every control shows whole and is easy to tap" {
+  set_time_limit(120s)
+  (has_touch, width) = each((true, 320), (false, 320), (true, 421))
+  tab = if has_touch { open_on_phone() } else { open_night() }
+  tab.resize(width, 568)
+  expose(tab, 200ms)
+  tab.press("g")
+  wait(1s)
+  expect_easy_to_tap(tab, "button", width)
+  tab.click("Dismiss")
+  for dialog in ["Album", "Guide"] {
+    tab.click(dialog)
+    wait(1s)
+    expect_easy_to_tap(tab, "dialog button", width)
+    tab.click("Close")
   }
 }
 

@@ -1,8 +1,8 @@
 import json
 import test_tabs { BrowserTab, TabStorageArea, css, wait }
 import ./watcher {
-  curtain_count, draw_level, has_hem_at, open_another_tab, open_first_visit, open_night, reload,
-  sky, sweep,
+  curtain_count, draw_level, has_hem_at, open_another_tab, open_first_visit, open_night,
+  open_on_phone, reload, sky, sweep,
 }
 
 with test_tabs
@@ -33,6 +33,28 @@ test "Undo takes back a curtain, an erasure and a clearing, in turn" {
 
   wait(100ms)
   expect has_hem_at(tab, 400.0, 120.0) and not has_hem_at(tab, 400.0, 320.0)
+}
+
+test "a phone can redo, until something else is drawn" {
+  tab = open_on_phone()
+  expect tab.is_disabled("Redo")
+  draw_by_finger(tab, 250.0)
+  tab.tap("Undo")
+  expect curtain_count(tab) == 0
+  tab.tap("Redo")
+  wait(100ms)
+  expect curtain_count(tab) == 1 and has_hem_at(tab, 160.0, 250.0)
+  tab.tap("Undo")
+  draw_by_finger(tab, 150.0)
+  expect curtain_count(tab) == 1 and tab.is_disabled("Redo")
+  reload(tab)
+  expect tab.is_disabled("Redo") and tab.is_enabled("Undo")
+}
+
+fn draw_by_finger(tab: BrowserTab, y: F64) {
+  tab.finger_down(sky(), 40.0, y)
+  tab.finger_move(sky(), 280.0, y)
+  tab.finger_up()
 }
 
 test "the sky is still there after a reload" {
@@ -92,10 +114,11 @@ test "two tabs share one sky, and either can undo or redo the other's work" {
     expect curtain_count(tab) == 1 and has_hem_at(tab, 400.0, 120.0)
   }
 
-  second.press("ctrl+shift+z")
+  second.click("Redo")
   wait(100ms)
   for tab in [first, second] {
     expect curtain_count(tab) == 2 and has_hem_at(tab, 400.0, 320.0)
+    expect tab.is_disabled("Redo")
   }
 }
 
@@ -112,7 +135,7 @@ test "Surprise can still be undone after a reload, and redone after another" {
   tab.click("Undo")
   expect curtain_count(tab) == 2 and lines_in(tab, levels[..2]) == drawn[..2]
   reload(tab)
-  tab.press("ctrl+shift+z")
+  tab.click("Redo")
   expect curtain_count(tab) == 3 and lines_in(tab, levels) == drawn
 }
 

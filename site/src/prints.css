@@ -77,7 +77,7 @@
 }
 
 /* A narrow window has no room beside the toolbar, so a smaller card goes above it. */
-@media (max-width: 1080px) {
+@media (max-width: 1140px) {
   .latest {
     inset: auto 0.5rem calc(8rem + env(safe-area-inset-bottom)) auto;
     display: flex;
@@ -88,6 +88,11 @@
   .latest .thumbnail { flex: none; width: 4.2rem }
   .latest img { height: 3rem }
   .latest .legend { flex: 1; margin: 0 }
+}
+
+/* Here the toolbar has two rows. */
+@media (max-width: 420px) {
+  .latest { bottom: calc(11.5rem + env(safe-area-inset-bottom)) }
 }
 
 @media (prefers-reduced-motion: reduce) {

@@ -63,6 +63,7 @@ test "two tabs move along one list of the skies that have hung" {
 
     for other in tabs {
       expect look_at(other) == skies[now] and other.is_enabled("Undo") == (now > 0)
+      expect other.is_enabled("Redo") == (now < skies.size - 1)
     }
   }
 }

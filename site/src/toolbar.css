@@ -35,7 +35,7 @@
   display: grid;
   justify-items: center;
   gap: 0.2rem;
-  width: min(3.7rem, (95vw - 4.7rem) / 6);
+  width: min(3.7rem, (95vw - 4.7rem) / 7);
   padding: 0.5rem 0 0.4rem;
   border-radius: 0.9rem;
   color: var(--dim-starlight);
@@ -76,3 +76,16 @@
 
 .shutter :global(svg) { width: 1.6rem; height: 1.6rem }
 .shutter[aria-pressed="true"] { background: var(--recording) }
+
+/* One row would make the buttons too narrow to tap, so Undo and those after it go on a second. */
+@media (max-width: 420px) {
+  .bar {
+    display: grid;
+    grid-template-columns: 3fr 1fr;
+    justify-items: center;
+    gap: 0.25rem 0;
+  }
+
+  .cluster:last-child { grid-column: span 2 }
+  .tool { width: min(4.2rem, 22vw) }
+}

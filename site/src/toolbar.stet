@@ -23,6 +23,10 @@ pub view Toolbar() {
           <Icon name={icons.undo_2}/>
           "Undo"
         </button>
+        <button class="plain tool" disabled={not night.can_redo} on.click={night.step_forward()}>
+          <Icon name={icons.redo_2}/>
+          "Redo"
+        </button>
         <button class="plain tool" disabled={night.count == 0} on.click={night.clear()}>
           <Icon name={icons.moon}/>
           "Clear"

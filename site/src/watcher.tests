@@ -12,6 +12,14 @@ pub fn open_night() -> BrowserTab {
   visit_in(tab)
 }
 
+// The same, on the smallest phone's touch screen.
+pub fn open_on_phone() -> BrowserTab {
+  tab = open_blank_tab()
+  tab.add_touch_screen()
+  tab.store(:local, "drawing", `{"hems":[]}`)
+  visit_in(tab, width: 320, height: 568)
+}
+
 pub fn open_another_tab() -> BrowserTab { visit_in(open_blank_tab()) }
 
 pub fn reload(tab: BrowserTab) {
@@ -19,9 +27,9 @@ pub fn reload(tab: BrowserTab) {
   wait(300ms)
 }
 
-// The horizon of this window is at y = 408.
-fn visit_in(tab: BrowserTab) -> BrowserTab {
-  tab.resize(800, 600)
+// The horizon of the usual window is at y = 408.
+fn visit_in(tab: BrowserTab, width: Int = 800, height: Int = 600) -> BrowserTab {
+  tab.resize(width, height)
   tab.set_frame_rate(10)
   tab.visit("/")
   wait(300ms)

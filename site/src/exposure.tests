@@ -223,3 +223,15 @@ test "two taps of a finger open the shutter and close it" {
   tab.tap("Shutter")
   expect captions(tab) == ["0.6 s · 6 frames"] and not is_open(tab)
 }
+
+test "an interrupted touch doesn't end an exposure that S is holding" {
+  tab = open_night()
+  tab.key_down("s")
+  wait(1s)
+  tab.finger_down("Shutter", 20.0, 20.0)
+  wait(500ms)
+  tab.cancel_touch()
+  wait(1500ms)
+  tab.key_up("s")
+  expect captions(tab) == ["3.0 s · 30 frames"] and tab.texts("Album") == ["1"]
+}

@@ -235,3 +235,54 @@ test "an interrupted touch doesn't end an exposure that S is holding" {
   tab.key_up("s")
   expect captions(tab) == ["3.0 s · 30 frames"] and tab.texts("Album") == ["1"]
 }
+
+type Holder = key | space_on_button | mouse | finger | lock
+
+// Some browsers send a touch that lands just beside a button to it as a bare click.
+type Stray = interrupted | lifted | bare_click
+
+// `cancel_touch` interrupts every finger, and a whole tap or click is meant to end a lock.
+table can_stray(holder: Holder, stray: Stray) -> Bool {
+  :finger | :interrupted => false
+  :lock   | :interrupted => true
+  :lock   | _            => false
+  _       | _            => true
+}
+
+test "whatever holds the shutter, no stray touch on its button ends the exposure" {
+  set_time_limit(240s)
+  (holder, stray) = (each(Holder.all), each(Stray.all))
+  if not can_stray(holder, stray) { return }
+  tab = open_night()
+  tab.focus("Shutter")
+  tab.hover("Shutter")
+  match holder {
+    :key => tab.key_down("s")
+    :space_on_button => tab.key_down("space")
+    :mouse => tab.pointer_down()
+    :finger => tab.finger_down("Shutter", 30.0, 30.0)
+    :lock => tab.tap("Shutter")
+  }
+
+  wait(300ms)
+  if stray is not :bare_click { tab.finger_down("Shutter", 20.0, 20.0, finger: 2) }
+  wait(200ms)
+  match stray {
+    :interrupted => tab.cancel_touch()
+    :lifted => tab.finger_up(finger: 2)
+    :bare_click => tab.fire_event("Shutter", "click")
+  }
+
+  wait(200ms)
+  expect is_open(tab)
+  match holder {
+    :key => tab.key_up("s")
+    :space_on_button => tab.key_up("space")
+    :mouse => tab.pointer_up()
+    :finger => tab.finger_up()
+    :lock => tab.tap("Shutter")
+  }
+
+  expect captions(tab) == ["0.7 s · 7 frames"] and tab.texts("Album") == ["1"]
+  expect not is_open(tab)
+}

@@ -15,6 +15,8 @@ pub fn press(grip: Grip, time: F64) { @shutter.press(grip, time) }
 
 pub fn release(grip: Grip, time: F64) { @shutter.release(grip, time) }
 
+pub fn interrupt(grip: Grip) { @shutter.interrupt(grip) }
+
 pub fn toggle() { @shutter.toggle() }
 
 pub fn close() { @shutter.close() }

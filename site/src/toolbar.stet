@@ -3,6 +3,7 @@ import icons { Icon }
 import ./exposure
 import ./hand { Tool }
 import ./night
+import ./rules/shutter { Grip }
 import ./stage
 
 pub view Toolbar() {
@@ -58,7 +59,7 @@ view ShutterButton() {
 
   fn lift(event: PointerEvent) {
     @lifted_at = event.time_stamp
-    exposure.release(:pointer(event.id), event.time_stamp)
+    exposure.release(grip_of(event), event.time_stamp)
   }
 
   // A click that follows a pointer has been dealt with, but a screen reader's may come alone.
@@ -73,10 +74,10 @@ view ShutterButton() {
     aria-pressed={exposure.shutter.is_open()}
     data-tip="Hold for a long exposure"
     data-tip-keys="S"
-    on.pointerdown={if event.button == 0 { exposure.press(:pointer(event.id), event.time_stamp) }}
+    on.pointerdown={if event.button == 0 { exposure.press(grip_of(event), event.time_stamp) }}
     on.pointermove={}
     on.pointerup={lift(event)}
-    on.pointercancel={exposure.close()}
+    on.pointercancel={exposure.interrupt(grip_of(event))}
     on.contextmenu.prevent={}
     on.keydown={
       if take_key(event) and not event.repeat { exposure.press(:key(event.code), event.time_stamp) }
@@ -86,6 +87,10 @@ view ShutterButton() {
   >
     <Icon name={icons.aperture}/>
   </button>
+}
+
+fn grip_of(event: PointerEvent) -> Grip {
+  if event.touch or event.pen { :touch(event.id) } else { :pointer(event.id) }
 }
 
 // Whether this is a key that would click the button. It holds the shutter instead, until

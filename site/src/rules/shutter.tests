@@ -26,3 +26,14 @@ test "a second hand neither restarts the exposure nor ends it" {
   shutter.release(:pointer(1), 2000.0)
   expect shutter.open_for() == 1 and not shutter.is_locked()
 }
+
+test "a touch ends a locked exposure as it lifts, and not if it's interrupted" {
+  var shutter = Shutter()
+  shutter.toggle()
+  shutter.press(:touch(1), 1000.0)
+  shutter.interrupt(:touch(1))
+  shutter.press(:touch(2), 2000.0)
+  expect shutter.is_locked() and shutter.open_for() == 1
+  shutter.release(:touch(2), 2050.0)
+  expect not shutter.is_open()
+}

@@ -5,18 +5,71 @@ import assert from "node:assert/strict";
 import { setTimeout as sleep } from "node:timers/promises";
 import { ctrl, shift, with_page } from "./helpers/chromium.mjs";
 
-const send_key = (page, type, key, code, modifiers = 0) =>
-  page.send("Input.dispatchKeyEvent", { type, key, code, modifiers });
+const send_key = (page, type, key, code, modifiers = 0, timestamp = Date.now() / 1000) =>
+  page.send("Input.dispatchKeyEvent", { type, key, code, modifiers, timestamp });
 
-async function tap_key(page, ...key) {
-  await send_key(page, "keyDown", ...key);
-  await send_key(page, "keyUp", ...key);
+// The key is down for no time, however slow the machine is, so this always locks the shutter.
+async function tap_key(page, key, code, modifiers) {
+  const now = Date.now() / 1000;
+  for (const type of ["keyDown", "keyUp"]) await send_key(page, type, key, code, modifiers, now);
 }
 
 const tool = (page) => page.run(`document.querySelector(".tool[aria-pressed=true]").textContent`);
 
 const is_shutter_open = (page) =>
   page.run(`document.querySelector(".shutter").ariaPressed === "true"`);
+
+const click = (page, selector) =>
+  page.run(`document.querySelectorAll("${selector}").forEach((button) => button.click())`);
+
+const exists = (page, selector) => page.run(`document.querySelector("${selector}") !== null`);
+
+// A check that `press` does what a shortcut should, after these US keys have set the scene.
+const after = (keys, has_worked) => async (page, press) => {
+  for (const key of keys) await page.press(...[key].flat());
+  await press();
+  return has_worked(page);
+};
+
+const picks = (name) => async (page) => (await tool(page)) === name;
+const leaves = (count) => async (page) => (await page.curtain_count()) === count;
+
+// A check that something has appeared, which a click then takes away.
+const shows = (selector, button) => async (page) => {
+  const is_shown = await exists(page, selector);
+  if (is_shown) await click(page, button);
+  await page.until(`document.querySelector("${selector}") === null`);
+  return is_shown;
+};
+
+const stilled = "nav [aria-pressed=true]";
+
+// Every letter shortcut, with its modifiers.
+const shortcuts = [
+  ["d", 0, after("e", picks("Draw"))],
+  ["w", 0, after("d", picks("Wind"))],
+  ["e", 0, after("d", picks("Erase"))],
+  ["g", 0, after("c", shows(".toast", ".toast button"))],
+  ["n", 0, after("c", leaves(2))],
+  ["c", 0, after("n", leaves(0))],
+  ["p", 0, after("", shows(stilled, stilled))],
+  ["a", 0, after("", shows("dialog", "dialog [aria-label=Close]"))],
+  ["s", 0, after("", shows(".viewfinder", ".shutter"))],
+  ["z", ctrl, after("nc", leaves(2))],
+  ["z", ctrl | shift, after(["n", "c", ["z", ctrl]], leaves(0))],
+];
+
+// What the keys in those places type, with Caps Lock for one layout, and whether they're letters of
+// another alphabet. Thai and Hindi write some vowels as marks.
+const layouts = [
+  ["Russian", "в ц у п т с з ф ы я Я", true],
+  ["Russian in capitals", "В Ц У П Т С З Ф Ы Я я", true],
+  ["Greek", "δ ς ε γ ν ψ π α σ ζ Ζ", true],
+  ["Persian", "ی ص ث ل د ز ح ش س ظ ك", true],
+  ["Hindi", "् ै ा ु ल म ज ो े ॆ ऎ", true],
+  ["Latin with accents", "é ł ß ğ ñ ç ș å ı à À", false],
+  ["signs", "' , . µ ’ « ; € ² № (", false],
+];
 
 await with_page(async (page) => {
   // Russian.
@@ -40,4 +93,14 @@ await with_page(async (page) => {
   assert.equal(await tool(page), "Draw");
   await tap_key(page, "w", "KeyZ");
   assert.equal(await tool(page), "Wind");
+
+  for (const [i, [letter, modifiers, works]] of shortcuts.entries()) {
+    const works_by = (key, code) => works(page, () => tap_key(page, key, code, modifiers));
+    const place = `Key${letter.toUpperCase()}`;
+    assert.ok(await works_by(letter, "KeyQ"), `${letter} doesn't work in another place`);
+    for (const [name, keys, goes_by_place] of layouts) {
+      const key = keys.split(" ")[i];
+      assert.equal(await works_by(key, place), goes_by_place, `${name}: ${key} on ${place}`);
+    }
+  }
 });

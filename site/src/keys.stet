@@ -1,4 +1,5 @@
 // The keyboard.
+import browser
 import widgets/shortcuts { Command }
 import ./album
 import ./exposure
@@ -37,20 +38,33 @@ pub const commands: List<Command<Action>> = [
 var listener = shortcuts.Listener()
 
 pub fn press(event: KeyEvent) {
+  key = key_of(event)
+
   // The shutter's key is held and not just pressed, so it can't be one of the commands.
-  if is_shutter(event) and not (event.ctrl or event.meta or event.alt) {
+  if key is "s" | "S" and not (event.ctrl or event.meta or event.alt) {
     if not event.repeat { exposure.press(:key(event.code), event.time_stamp) }
     return
   }
 
-  command = @listener.press(event, commands) else return
+  // Given the key's place, the listener would also go by that for Ctrl with "à", or with a sign.
+  command = @listener.press(KeyEvent { ..event, key, code: "" }, commands) else return
   if not event.repeat or command is :undo | :redo { run(command) }
 }
 
 // This hears Enter and Space too, since the focus may have left the shutter's button by now.
 pub fn release(event: KeyEvent) { exposure.release(:key(event.code), event.time_stamp) }
 
-fn is_shutter(event: KeyEvent) -> Bool { event.key is "s" | "S" }
+// A key that types a letter of another alphabet than the Latin goes by its place on a US keyboard,
+// and any other by what it types.
+fn key_of(event: KeyEvent) -> Text {
+  place = event.code.strip_prefix("Key") else return event.key
+  if is_non_latin_letter(event.key) { place.lower_ascii() } else { event.key }
+}
+
+// Hindi and Thai, among others, write some of their letters as marks.
+fn is_non_latin_letter(typed: Str) -> Bool {
+  RegExp(`^(?![\p{sc=Latin}\p{sc=Common}\p{sc=Inherited}])[\p{L}\p{M}]`, "u").test(typed)
+}
 
 fn run(command: Action) {
   match command {

@@ -132,7 +132,6 @@ pub fn History.within(self, reach: Size) -> History {
     and result.future() == first_few(@future(), reach)
 
   proof along_fewer(@undos, @drawing, reach)
-  proof along_fewer(@redos, @drawing, reach)
   History {
     drawing: @drawing,
     undos: @undos[..min(reach, @undos.size)],

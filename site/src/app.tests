@@ -147,7 +147,8 @@ test "a dense screen gets a sharper picture, with the line still under the point
 test "the controls and a new photo fit in the window, clear of each other" {
   set_time_limit(120s)
   tab = open_night()
-  (width, height) = each((320, 568), (390, 800), (421, 800), (800, 380), (1090, 600), (1141, 600))
+  (width, height) =
+    each((320, 320), (320, 568), (390, 800), (421, 800), (800, 380), (1090, 600), (1141, 600))
   tab.resize(width, height)
   expose(tab, 200ms)
   wait(1s)

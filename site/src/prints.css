@@ -90,8 +90,8 @@
   .latest .legend { flex: 1; margin: 0 }
 }
 
-/* Here the toolbar has two rows. */
-@media (max-width: 420px) {
+/* Here the toolbar has two rows of full height. */
+@media (max-width: 420px) and (min-height: 481px) {
   .latest { bottom: calc(11.5rem + env(safe-area-inset-bottom)) }
 }
 

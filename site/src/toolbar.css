@@ -89,3 +89,11 @@
   .cluster:last-child { grid-column: span 2 }
   .tool { width: min(4.2rem, 22vw) }
 }
+
+/* In a window that's short as well, the two rows mustn't cover the sky. */
+@media (max-width: 420px) and (max-height: 480px) {
+  .dock { gap: 0.2rem; padding-bottom: max(0.25rem, env(safe-area-inset-bottom)) }
+  .bar { gap: 0; padding-block: 0.1rem }
+  .tool { gap: 0; padding-block: 0.2rem }
+  .shutter { width: 44px; height: 44px }
+}

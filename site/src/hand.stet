@@ -40,7 +40,9 @@ fn aim() -> Spot? {
   }
 }
 
-fn nearest_hem(target: Spot?) -> Hem? { night.sky.curtains[try night.sky.nearest(try target)].hem }
+fn nearest_hem(target: Spot?) -> Hem? {
+  night.sky.curtains[try night.sky.nearest(try target)].design.hem
+}
 
 pub fn pick(tool: Tool) { @tool = tool }
 

@@ -1,11 +1,13 @@
 // The sky that the page shows, and the ways in which it changes.
 import storage
 import widgets/toasts
+import ./rules/design { Design }
 import ./rules/forms { Form }
 import ./rules/gust { Flick }
 import ./rules/hem { Hem, Point, Spot }
-import ./rules/history { Drawing, History, most_curtains }
+import ./rules/history { Composition, History, most_curtains }
 import ./rules/history_text
+import ./rules/old_sky { Drawing }
 import ./rules/sky { Sky }
 
 const opening_seed = 9
@@ -13,7 +15,7 @@ const opening_seed = 9
 // This area outlasts a killed browser. What that took comes back just after the page opens, as an
 // outside change, so nothing is saved until the watcher changes the sky.
 live saved = storage.slot(
-  "sky",
+  "curtains",
   History {},
   from_text: history_text.read,
   to_text: history_text.write,
@@ -21,8 +23,18 @@ live saved = storage.slot(
   on.outside_change: take_up_saved(),
 )
 
-// Where earlier versions of the page kept the sky. It stands in until there's one in `saved`.
-live inherited = storage.slot(
+// Where earlier versions of the page kept the sky, the later one first. They stand in until there's
+// one in `saved`, which is apart from them so that a tab with such a version can't strip it.
+live inherited_history = storage.slot(
+  "sky",
+  "",
+  from_text: read_as_is,
+  to_text: write_as_is,
+  area: :unsent,
+  on.outside_change: if @saved.found is none { take_up_saved() },
+)
+
+live inherited_drawing = storage.slot(
   "drawing",
   Drawing {},
   on.outside_change: if @saved.found is none { take_up_saved() },
@@ -30,7 +42,7 @@ live inherited = storage.slot(
 
 pub var sky = Sky {}
 
-// The sky's drawn lines, with their steps. `saved` has fewer steps if the browser is short of room.
+// The sky's drawing, with its steps. `saved` has fewer steps if the browser is short of room.
 var history = History {}
 
 // The form of the last sky that the page drew by itself.
@@ -48,32 +60,49 @@ pub live can_redo = @history.can_redo()
 
 // A first visit opens on an aurora that's already up. `half_width` is the view's, in sky units.
 pub fn begin(half_width: F64) {
-  if @saved.found is not none or @inherited.found is not none { return take_up_saved() }
-  take_up(History { drawing: Drawing { hems: forms.compose(@form, opening_seed, half_width) } })
+  if stored_history() is some(stored) { return take_up(stored) }
+  take_up(history_from(forms.compose(@form, opening_seed, half_width)))
   welcome_breeze()
 }
 
-fn take_up_saved() {
-  take_up(@saved.found else History { drawing: @inherited.value })
+// An old history may run to megabytes, so it's left as text unless it's needed.
+fn read_as_is(text: Str) -> Text? { text }
+
+fn write_as_is(text: Text) -> Text { text }
+
+fn stored_history() -> History? {
+  if @saved.found is some(found) { return found }
+  if old_sky.read(@inherited_history.value) is some(found) { return found }
+  history_from((try @inherited_drawing.found).hems)
 }
+
+fn history_from(hems: [Hem]) -> History {
+  History { drawing: Composition { designs: Composition {}.newcomers(hems) } }
+}
+
+fn take_up_saved() { take_up(stored_history() else History {}) }
 
 fn take_up(history: History) {
   @history = history
-  @sky.hang(history.drawing.hems)
+  @sky.hang(history.drawing.designs)
 }
 
 // Every change begins with this, since a tab that was frozen may not have heard of another's.
-fn catch_up() { @saved.read_again() }
+fn catch_up() {
+  @saved.read_again()
+  if @saved.found is none { @inherited_history.read_again() }
+}
 
 fn show_and_save() {
-  @sky.hang(@history.drawing.hems)
+  @sky.hang(@history.drawing.designs)
   if not save(@history) { save_what_fits() }
 }
 
 // Saves the sky with as many of its nearest steps as there's room for, which may be none.
 fn save_what_fits() {
   // The slot keeps a copy here of steps that it couldn't read, and those mustn't crowd out the sky.
-  _ = Storage.set(:unsent, "sky.replaced", none)
+  _ = Storage.set(:unsent, "curtains.replaced", none)
+  drop_inherited_steps()
 
   var fitting = 0, too_many = @history.reach() + 1
   while too_many - fitting > 1 {
@@ -84,14 +113,22 @@ fn save_what_fits() {
   _ = save(@history.within(fitting))
 }
 
+// An earlier version's steps were taken over with its sky, so they needn't take up room twice.
+fn drop_inherited_steps() {
+  _ = Storage.set(:unsent, "sky.replaced", none)
+  @inherited_history.read_again()
+  (drawing, steps) = @inherited_history.value.cut('\n')
+  if steps is not none { @inherited_history.set("{drawing}") }
+}
+
 fn save(history: History) -> Bool {
   @saved.set(history)
   not @saved.has_failed
 }
 
 // Makes a change that can be undone.
-fn redraw(hems: [Hem]) {
-  if @history.change(Drawing { hems }) { show_and_save() }
+fn redraw(designs: [Design]) {
+  if @history.change(Composition { designs }) { show_and_save() }
 }
 
 // Whether there's room for another curtain. If there isn't, this says so.
@@ -103,15 +140,17 @@ pub fn check_for_room() -> Bool {
 
 pub fn hang(hem: Hem) {
   catch_up()
-  if check_for_room() { redraw(@sky.hems() + [hem]) }
+  if check_for_room() {
+    redraw(@history.drawing.designs + @history.drawing.newcomers([hem]))
+  }
 }
 
 pub fn take_down(near: Spot) {
   catch_up()
   position = @sky.nearest(near) else return
-  var hems = @sky.hems()
-  _ = hems.remove(position)
-  redraw(hems)
+  var designs = copy @history.drawing.designs
+  _ = designs.remove(position)
+  redraw(designs)
 }
 
 pub fn clear() {
@@ -122,7 +161,7 @@ pub fn clear() {
 pub fn surprise(half_width: F64) {
   catch_up()
   @form = Form.all[(Int(@form) + 1) % Form.all.size]
-  redraw(forms.compose(@form, Random.below(1_000_000), half_width))
+  redraw(@history.drawing.newcomers(forms.compose(@form, Random.below(1_000_000), half_width)))
   welcome_breeze()
 }
 
@@ -144,7 +183,7 @@ pub fn blow(flick: Flick) {
 
 pub fn blow_somewhere() {
   if not check_for_curtain() { return }
-  points = @sky.curtains[Random.below(@count)].hem.points
+  points = @sky.curtains[Random.below(@count)].design.hem.points
   position = Random.below(points.size)
 
   // The gust heads for the far end, to give it room.
@@ -155,7 +194,7 @@ pub fn blow_somewhere() {
 // A sky that the page draws arrives with a gust, unless the watcher has asked for stillness.
 fn welcome_breeze() {
   if @is_still { return }
-  points = @sky.curtains[0].hem.points
+  points = @sky.curtains[0].design.hem.points
   @sky.blow(breeze(points[points.size / 4], points[points.size / 4 + 1]))
 }
 

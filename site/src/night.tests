@@ -1,5 +1,5 @@
-import json
 import test_tabs { BrowserTab, TabStorageArea, css, wait }
+import ./rules/samples { old_hem, old_history }
 import ./watcher {
   curtain_count, draw_level, has_hem_at, open_another_tab, open_first_visit, open_night,
   open_on_phone, reload, sky, sweep,
@@ -65,14 +65,7 @@ test "the sky is still there after a reload" {
 }
 
 // Two level lines, as the page used to store them. They're 280 and 120 pixels down a test's window.
-fn old_sky() -> Text {
-  hems = [3137, 7059].map(y => {
-    points = List.filled_by(200, i => json.fill(`{"x":?,"y":?}`, 60 * i - 6000, y))
-    `{"points":[` + points.join(",") + "]}"
-  })
-
-  `{"hems":[` + hems.join(",") + "]}"
-}
+fn old_sky() -> Text { `{"hems":[` + old_hem(3137) + "," + old_hem(7059) + "]}" }
 
 test "a sky that an earlier version stored opens with nothing to undo, until it's changed" {
   tab = open_night()
@@ -87,6 +80,25 @@ test "a sky that an earlier version stored opens with nothing to undo, until it'
   tab.click("Clear")
   reload(tab)
   expect curtain_count(tab) == 0
+}
+
+test "the steps that an earlier version stored still work, and its own sky is left alone" {
+  set_time_limit(120s)
+  tab = open_night()
+  tab.store(:unsent, "sky", old_history())
+  reload(tab)
+  expect curtain_count(tab) == 1 and has_hem_at(tab, 400.0, 280.0)
+  tab.click("Undo")
+  reload(tab)
+  expect curtain_count(tab) == 2 and has_hem_at(tab, 400.0, 120.0)
+  expect tab.stored(:unsent, "sky") == old_history()
+
+  // A tab that's still running that version clears its sky.
+  tab.store(:unsent, "sky", `{"hems":[]}`)
+  for count in [1, 2] {
+    tab.click("Redo")
+    expect curtain_count(tab) == count
+  }
 }
 
 test "a full sky refuses another curtain, and loses none" {
@@ -154,8 +166,12 @@ test "Clear can be undone from another tab, after its own has closed" {
 
 test "a saved sky that has been damaged doesn't stop the page" {
   tab = open_night()
-  (area, key) = each((TabStorageArea.local, "drawing"), (TabStorageArea.unsent, "sky"))
-  tab.store(area, key, `{"hems":[{"points":[{"x":0,"y":0}]}]}`)
+  (area, key, text) = each(
+    (TabStorageArea.local, "drawing", `{"hems":[{"points":[{"x":0,"y":0}]}]}`),
+    (TabStorageArea.unsent, "sky", `{"hems":[{"points":[{"x":0,"y":0}]}]}`),
+    (TabStorageArea.unsent, "curtains", `{"designs":[{"id":1,"hem":{"points":[]},"seed":0}]}`),
+  )
+  tab.store(area, key, text)
   reload(tab)
   before = curtain_count(tab)
   draw_level(tab, 280.0)

@@ -76,7 +76,7 @@ fn next_shot(edit painter: Studio, wanted: Lens, draft: Hem?, elapsed: Size) -> 
   claim studio.shoot.calls.size == 1
   claim last studio.shoot(_, scene, _, open_for) returned shot
     and scene.curtains
-      == night.sky.curtains + (if draft is some(hem) { [Curtain { hem }] } else { [] })
+      == night.sky.curtains + (if draft is some(hem) { [Curtain(hem)] } else { [] })
     and open_for == exposure.shutter.open_for()
     and result == shot
 
@@ -109,7 +109,7 @@ fn lens_for(canvas: HTMLCanvasElement, sharpness: Sharpness) -> Lens {
 
 fn curtains_in_view(draft: Hem?) -> List<Curtain> {
   hem = draft else return night.sky.curtains
-  night.sky.curtains + [Curtain { hem }]
+  night.sky.curtains + [Curtain(hem)]
 }
 
 fn show(frame: Frame, canvas: HTMLCanvasElement, pen: CanvasRenderingContext2D) {

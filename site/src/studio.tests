@@ -33,7 +33,7 @@ fn play(steps: [(Event, Gap)]) {
       :open => open_for = i
       :close => open_for = none
       :turn_window => scene.lens = Lens { width: scene.lens.height, height: scene.lens.width }
-      :hang_curtain => scene.curtains.push(Curtain { hem: level_hem(1000 + 500 * i) })
+      :hang_curtain => scene.curtains.push(Curtain(level_hem(1000 + 500 * i)))
     }
 
     scene.time += gap

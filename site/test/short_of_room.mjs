@@ -14,7 +14,7 @@ const leave_room = (page, room) =>
     localStorage.filler = localStorage.filler.slice(${room});
   }`);
 
-const stored_hems = async (page) => JSON.parse(await page.run(stored_drawing)).hems;
+const stored_designs = async (page) => JSON.parse(await page.run(stored_drawing)).designs;
 
 // The drawings that pressing a key brings, until one more press changes nothing.
 async function walk(page, ...key) {
@@ -28,9 +28,9 @@ async function walk(page, ...key) {
 }
 
 async function draw_and_expect_stored(page, y) {
-  const before = await stored_hems(page);
+  const before = await stored_designs(page);
   await page.sweep([150, y], [650, y]);
-  const after = await stored_hems(page);
+  const after = await stored_designs(page);
   assert.deepEqual(after.slice(0, -1), before, "the sky was refused");
   assert.ok(!(await page.run(`document.body.innerText.includes("couldn't be saved")`)));
 }
@@ -38,7 +38,7 @@ async function draw_and_expect_stored(page, y) {
 await with_page(async (page) => {
   // A surprise takes from 10,000 to 25,000 characters, so some 12 of these 24 fit.
   await leave_room(page, 200_000);
-  const drawings = [`{"hems":[]}`];
+  const drawings = [`{"designs":[]}`];
   for (let i = 0; i < 24; i++) {
     await page.press("n");
     drawings.push(await page.run(stored_drawing));
@@ -71,4 +71,19 @@ await with_page(async (page) => {
   await draw_and_expect_stored(page, 200);
   await leave_room(page, 0);
   await draw_and_expect_stored(page, 280);
+
+  // And so it does if they're an earlier version's steps, though that version keeps its sky.
+  const old_sky = `localStorage["stet-account/:unsent/sky"]`;
+  await page.run(`{
+    delete localStorage.filler;
+    localStorage["${sky_key}"] = ${stored_drawing};
+    const middle = [{ points: Array.from({ length: 1200 }, (_, x) => ({ x, y: 3000 })) }];
+    const line = JSON.stringify({ place: -1, step: { front: 0, middle, back: 0 } });
+    ${old_sky} = '{"hems":[]}\\n' + line;
+  }`);
+
+  await page.reload();
+  await leave_room(page, 0);
+  await draw_and_expect_stored(page, 360);
+  assert.equal(await page.run(old_sky), `{"hems":[]}`);
 });

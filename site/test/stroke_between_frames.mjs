@@ -4,7 +4,7 @@
 import assert from "node:assert/strict";
 import { stored_drawing, with_page } from "./helpers/chromium.mjs";
 
-const stored_hems = `JSON.parse(${stored_drawing}).hems`;
+const stored_hems = `JSON.parse(${stored_drawing}).designs.map((design) => design.hem)`;
 
 // Each kind of pointer, as the DevTools commands that press, move and lift it.
 const pointers = { mouse: mouse_like("mouse"), pen: mouse_like("pen"), finger: finger() };

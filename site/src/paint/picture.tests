@@ -6,12 +6,12 @@ import ./lens { Lens, Side }
 fn small_scenery() -> Scenery { Scenery(Lens { width: 120, height: 80 }) }
 
 fn three_curtains() -> List<Curtain> {
-  var blown = Curtain { hem: level_hem(3000) }
+  var blown = Curtain(level_hem(3000))
   blown.catch_wind(Flick { at: Spot { x: 0, y: 3000 }, rightward: 1, upward: 0, strength: 80 })
   [
     blown.after(1500),
-    Curtain { hem: hem_through([(-5000, 1500), (2000, 4000), (-1000, 5000)]) },
-    Curtain { hem: hem_through([(6000, 2000), (-3000, 2500)]) },
+    Curtain(hem_through([(-5000, 1500), (2000, 4000), (-1000, 5000)])),
+    Curtain(hem_through([(6000, 2000), (-3000, 2500)])),
   ]
 }
 
@@ -21,6 +21,14 @@ test "three crossing curtains give the same bytes in any order" {
   expected = paint([a, b, c], view, 12.5)
   expect paint(each([a, c, b], [b, a, c], [c, b, a], [c, a, b]), view, 12.5) == expected
   expect paint([a, b], view, 12.5) != expected
+}
+
+// The page gave this checksum before curtains could be shaped.
+test "curtains that haven't been shaped look exactly as they always have" {
+  frame = paint(three_curtains(), Scenery(Lens { width: 400, height: 300 }), 12.5)
+  var checksum = 0
+  for byte in frame.pixels { checksum = (checksum * 257 + byte) % 1_000_000_007 }
+  expect checksum == 203_360_387
 }
 
 test "another curtain darkens no pixel of the sky, the land or the lake" {
@@ -36,8 +44,8 @@ test "a faint curtain darkens no pixel that's far away from it" {
   set_time_limit(120s)
   (x, y, seconds) = each((-4502, 362, 2554.0), (-6257, 767, 4939.0), (2494, 3086, 5662.0))
   view = Scenery(Lens { width: 800, height: 600 })
-  bright = Curtain { hem: hem_through([(-9000, 1500), (-2000, 4000), (-5000, 5000)]) }
-  faint = Curtain { hem: hem_through([(x, y), (x + 500, y)]) }
+  bright = Curtain(hem_through([(-9000, 1500), (-2000, 4000), (-5000, 5000)]))
+  faint = Curtain(hem_through([(x, y), (x + 500, y)]))
   (before, after) = (paint([bright], view, seconds), paint([bright, faint], view, seconds))
   expect every i in 0..before.pixels.size { after.pixels[i] >= before.pixels[i] }
 }
@@ -49,7 +57,7 @@ type Sketches = List<Sketch> where it.size <= 12
 fn curtain_of(sketch: Sketch) -> Curtain {
   var corners = sketch.corners.map(corner => (corner.x % 5000, Int(corner.y)))
   corners.push((6000, 3000))
-  var curtain = Curtain { hem: hem_through(corners) }
+  var curtain = Curtain(hem_through(corners))
   curtain.catch_wind(sketch.flick)
   curtain.after(sketch.age % 9000)
 }
@@ -66,7 +74,7 @@ test "no curtain darkens a pixel of any sky" (others: Sketches, another: Sketch,
 test "a curtain shines whatever its length, from the shortest to the longest" {
   length = each(hem.fewest_points, 100, 600, hem.most_points)
   corners = List.filled_by(10, i => (if i % 2 == 0 { -5000 } else { 5000 }, 3000 + 500 * i))
-  curtain = Curtain { hem: Hem { points: hem_through(corners).points[..length] } }
+  curtain = Curtain(Hem { points: hem_through(corners).points[..length] })
   view = small_scenery()
   (dark, lit) = (paint([], view, 3.0).pixels, paint([curtain], view, 3.0).pixels)
   expect any i in 0..lit.size { lit[i] > Int(dark[i]) + 30 }
@@ -99,7 +107,7 @@ fn green_on_snow(curtains: [Curtain]) -> (u32, u32) {
 
 test "a curtain lights all the snow, and most of all what's beneath it" {
   (dark, _) = green_on_snow([])
-  (beneath, away) = green_on_snow([Curtain { hem: hem_through([(-10_000, 3000), (0, 3000)]) }])
+  (beneath, away) = green_on_snow([Curtain(hem_through([(-10_000, 3000), (0, 3000)]))])
   expect beneath > away + 10 and away > dark + 3
 }
 
@@ -114,7 +122,7 @@ test "a picture of any shape is whole and opaque" {
 test "any scribble can be painted in any wind" (corners: [Point; 4], flick: Flick, age: u16) {
   var stroke = Stroke(corners[0])
   for corner in corners { stroke.sweep_to(corner) }
-  var curtain = Curtain { hem: stroke.hem() else return }
+  var curtain = Curtain(stroke.hem() else return)
   curtain.catch_wind(flick)
   frame = paint([curtain.after(age % 7000)], Scenery(Lens { width: 24, height: 16 }), 1.0)
   expect frame.pixels.size == 24 * 16 * 4
@@ -122,7 +130,7 @@ test "any scribble can be painted in any wind" (corners: [Point; 4], flick: Flic
 
 // A saved drawing can have been edited, so its points needn't be evenly spaced.
 test "any hem that can be stored can be painted" (points: [Point; 8], flick: Flick, age: u16) {
-  var curtain = Curtain { hem: Hem { points } }
+  var curtain = Curtain(Hem { points })
   curtain.catch_wind(flick)
   frame = paint([curtain.after(age % 7000)], Scenery(Lens { width: 24, height: 16 }), 1.0)
   expect frame.pixels.size == 24 * 16 * 4
@@ -131,6 +139,6 @@ test "any hem that can be stored can be painted" (points: [Point; 8], flick: Fli
 type SmallSide = Int where 16 <= it <= 70
 
 test "no size of window reads outside the grid" (width: SmallSide, height: SmallSide) {
-  frame = paint([Curtain { hem: level_hem(3000) }], Scenery(Lens { width, height }), 1.0)
+  frame = paint([Curtain(level_hem(3000))], Scenery(Lens { width, height }), 1.0)
   expect frame.pixels.size == width * height * 4
 }

@@ -26,8 +26,7 @@ Foot is vector
 // Nothing here depends on the other curtains, or on when this one was drawn.
 pub fn rays_of(curtain: Curtain, lens: Lens, seconds: F64) -> List<Ray> {
   beads = curtain.beads()
-  start = curtain.hem.points[0]
-  seed = F64((start.x * 7 + start.y * 13).floor_mod(1000))
+  seed = F64(curtain.design.seed)
   feet = List.filled_by(
     beads.size,
     i => foot_of(beads[i], lens, shimmer(F64(i), seed, seconds), end_fade(i, beads.size)),

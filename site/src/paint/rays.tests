@@ -6,7 +6,7 @@ import ../rules/samples { hem_through, level_hem }
 const small = Lens { width: 800, height: 500 }
 
 fn light_of(hems: [Hem], gas: Gas) -> Plane {
-  gather(hems.map(hem => rays_of(Curtain { hem }, small, 0.0)), gas, small.grid())
+  gather(hems.map(hem => rays_of(Curtain(hem), small, 0.0)), gas, small.grid())
 }
 
 fn column_through(plane: Plane, x: Int, y: Int) -> List<u32> {

@@ -3,13 +3,16 @@
 // The wind never changes the hem. Its shape at any moment is worked out afresh from the hem and the
 // gusts, so nothing can drift, and it's back on its line when the last gust has gone.
 import vectors { Vec2 }
+import ./design { Design }
 import ./gust { Flick, Gust, Sway, lifetime }
 import ./hem { Hem }
 
 // However many gusts pile up, they move no point further than this.
 const widest_sway = 3000.0
 
-pub data Curtain { hem: Hem, gusts: List<Gust> = [] }
+pub data Curtain { design: Design, gusts: List<Gust> = [] }
+
+pub fn Curtain.new(hem: Hem) -> Curtain { Curtain { design: Design(hem) } }
 
 // A point of the hem, where it hangs at this moment.
 pub data Bead { place: Vec2<F64>, excitement: F64 }
@@ -17,10 +20,10 @@ pub data Bead { place: Vec2<F64>, excitement: F64 }
 pub fn Curtain.is_calm(self) -> Bool { @gusts.is_empty() }
 
 pub fn Curtain.catch_wind(edit self, flick: Flick) {
-  claim @hem == old @hem
-  claim @gusts == old @gusts + [Gust.of(flick, @hem)]
+  claim @design == old @design
+  claim @gusts == old @gusts + [Gust.of(flick, @design.hem)]
 
-  @gusts.push(Gust.of(flick, @hem))
+  @gusts.push(Gust.of(flick, @design.hem))
 }
 
 // Whether every gust will have died away within this many milliseconds.
@@ -29,7 +32,7 @@ pub spec fn Curtain.settles_within(self, time: Int) -> Bool {
 }
 
 pub fn Curtain.after(self, elapsed: Size) -> Curtain {
-  claim result.hem == @hem
+  claim result.design == @design
   claim result.is_calm() == @settles_within(elapsed)
 
   // So the time can pass in steps of any size, and the curtain is calm once they add up.
@@ -47,7 +50,7 @@ pub fn Curtain.after(self, elapsed: Size) -> Curtain {
     if gust.age + elapsed < lifetime { gusts.push(Gust { ..gust, age: gust.age + elapsed }) }
   }
 
-  Curtain { hem: @hem, gusts }
+  Curtain { design: @design, gusts }
 }
 
 pub fn Curtain.beads(self) -> List<Bead> {
@@ -57,18 +60,19 @@ pub fn Curtain.beads(self) -> List<Bead> {
   }
 
   claim if @gusts.is_empty() {
-    result.size == @hem.points.size and every i in 0..result.size {
-      result[i].place.x == F64(@hem.points[i].x) and result[i].place.y == F64(@hem.points[i].y)
+    result.size == @design.hem.points.size and every i in 0..result.size {
+      result[i].place.x == F64(@design.hem.points[i].x)
+        and result[i].place.y == F64(@design.hem.points[i].y)
     }
   }
 
   if @is_calm() {
-    return @hem.points.map(point => Bead { place: point.place(), excitement: 0.0 })
+    return @design.hem.points.map(point => Bead { place: point.place(), excitement: 0.0 })
   }
 
-  var sways = List.filled(@hem.points.size, Sway {})
-  for gust in @gusts { gust.stir(@hem, edit sways) }
-  List.filled_by(sways.size, i => swayed(@hem.points[i].place(), sways[i]))
+  var sways = List.filled(@design.hem.points.size, Sway {})
+  for gust in @gusts { gust.stir(@design.hem, edit sways) }
+  List.filled_by(sways.size, i => swayed(@design.hem.points[i].place(), sways[i]))
 }
 
 fn swayed(rest: Vec2<F64>, sway: Sway) -> Bead {
@@ -79,5 +83,5 @@ fn swayed(rest: Vec2<F64>, sway: Sway) -> Bead {
 // However hard it has been blown, seven quiet seconds leave a curtain as it was drawn.
 pub proof fn always_settles(curtain: Curtain, elapsed: Size) {
   require elapsed >= 7000
-  claim curtain.after(elapsed) == Curtain { hem: curtain.hem }
+  claim curtain.after(elapsed) == Curtain { design: curtain.design }
 }

@@ -7,7 +7,7 @@ fn flick_at(x: Int, rightward: Int, strength: Strength = 60) -> Flick {
 }
 
 fn blown(hem: Hem, flick: Flick) -> Curtain {
-  var curtain = Curtain { hem }
+  var curtain = Curtain(hem)
   curtain.catch_wind(flick)
   curtain
 }
@@ -15,7 +15,10 @@ fn blown(hem: Hem, flick: Flick) -> Curtain {
 // How far the wind has moved the point that it has moved most.
 fn largest_sway(curtain: Curtain) -> F64 {
   beads = curtain.beads()
-  sways = List.filled_by(beads.size, i => (beads[i].place - curtain.hem.points[i].place()).length())
+  sways = List.filled_by(
+    beads.size,
+    i => (beads[i].place - curtain.design.hem.points[i].place()).length(),
+  )
   sways.max() else panic("a hem has points")
 }
 
@@ -23,7 +26,7 @@ fn largest_sway(curtain: Curtain) -> F64 {
 fn middle_of_gust(curtain: Curtain) -> F64 {
   var moment = 0.0, total = 0.0
   for i, bead in curtain.beads() {
-    moment += bead.excitement * F64(curtain.hem.points[i].x)
+    moment += bead.excitement * F64(curtain.design.hem.points[i].x)
     total += bead.excitement
   }
 
@@ -69,11 +72,11 @@ test "a curtain settles after exactly a gust's lifetime, in steps of any size" {
   }
 
   expect not curtain.is_calm()
-  expect curtain.after(lifetime - time) == Curtain { hem: level_hem(4000) }
+  expect curtain.after(lifetime - time) == Curtain(level_hem(4000))
 }
 
 test "a storm of gusts can't fling the hem away" {
-  var curtain = Curtain { hem: level_hem(4000) }
+  var curtain = Curtain(level_hem(4000))
   for _ in 0..40 { curtain.catch_wind(flick_at(0, 500, strength: 100)) }
   expect largest_sway(curtain.after(1500)) < 3000.0
 }

@@ -5,7 +5,7 @@ type Lines = List<Line> where it.size <= most_curtains
 type Move = change(Lines) | undo | redo
 
 test "a history agrees with a plain list of drawings" (moves: List<Move>) {
-  var history = History {}, drawings: List<Drawing> = [Drawing {}], now = 0
+  var history = History {}, drawings: List<Composition> = [Composition {}], now = 0
   for move in moves {
     match move {
       :change(lines) => {
@@ -46,17 +46,17 @@ test "the latest hundred changes can be undone and redone" {
   expect not history.redo()
 }
 
-test "a step holds only the hems that it brings back" {
+test "a step holds only the curtains that it brings back" {
   var history = History { drawing: drawing_of([1, 2, 3]) }
   _ = history.change(drawing_of([1, 2, 3, 4]))
   _ = history.change(drawing_of([1, 3, 4]))
-  expect history.undos.map(step => step.middle) == [drawing_of([2]).hems, []]
+  expect history.undos.map(step => step.middle) == [drawing_of([2]).designs, []]
 }
 
 test "a step that doesn't fit the drawing isn't offered" {
   step = each(
     Step { front: 2, middle: [], back: 1 },
-    Step { front: 2, middle: drawing_of(List.filled(11, 1)).hems, back: 0 },
+    Step { front: 2, middle: drawing_of(List.filled(11, 1)).designs, back: 0 },
   )
   var history = History { drawing: drawing_of([1, 2]), undos: [step], redos: [step] }
   expect not (history.can_undo() or history.can_redo() or history.undo() or history.redo())

@@ -1,26 +1,31 @@
 // A history as it's stored. The first line is the drawing, and each of the others is a step, so
 // that no damage to a step can spoil the drawing.
 import json { Json }
-import ./history { Drawing, History, Step }
+import ./history { Composition, History, Step }
 
 // `place` is -1 for Undo's nearest step, -2 for its next and so on, and counts up from 1 for
 // Redo's.
-data Line { place: Int, step: Step }
-Line is Json { is_saved = true }
+pub data PlacedStep { place: Int, step: Step }
+PlacedStep is Json { is_saved = true }
 
 pub fn write(history: History) -> Text {
   var lines: List<Text> = [json.encode(history.drawing)]
-  for i, step in history.undos { lines.push(json.encode(Line { place: -1 - i, step })) }
-  for i, step in history.redos { lines.push(json.encode(Line { place: 1 + i, step })) }
+  for i, step in history.undos { lines.push(json.encode(PlacedStep { place: -1 - i, step })) }
+  for i, step in history.redos { lines.push(json.encode(PlacedStep { place: 1 + i, step })) }
   lines.join("\n")
 }
 
-// A step starts where the one before it ends, so those beyond a lost one are dropped with it.
 pub fn read(text: Str) -> History? {
   (first, rest) = text.cut('\n')
-  var history = History { drawing: try json.try_decode<Drawing>(first) }
-  for part in (rest else "").split('\n') {
-    Line { place, step } = json.try_decode<Line>(part) else continue
+  drawing = try json.try_decode<Composition>(first)
+  assemble(drawing, (rest else "").lines().filter_map(part => json.try_decode<PlacedStep>(part)))
+}
+
+// A step starts where the one before it ends, so those beyond a lost one are dropped with it.
+pub fn assemble(take drawing: Composition, take lines: List<PlacedStep>) -> History {
+  var history = History { drawing }
+  for line in take lines {
+    PlacedStep { place, step } = take line
     if place == -1 - history.undos.size {
       history.undos.push(step)
     } else if place == 1 + history.redos.size {

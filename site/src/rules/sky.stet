@@ -1,11 +1,12 @@
 // All the curtains that are hanging, and which of them a gust reaches.
 import ./curtain { Curtain }
+import ./design { Design }
 import ./gust { Flick, Gust }
 import ./hem { Hem, Spot }
 
 pub data Sky { curtains: List<Curtain> = [] }
 
-pub fn Sky.hems(self) -> List<Hem> { @curtains.map(curtain => curtain.hem) }
+pub fn Sky.designs(self) -> List<Design> { @curtains.map(curtain => curtain.design) }
 
 pub fn Sky.is_calm(self) -> Bool { @curtains.all(curtain => curtain.is_calm()) }
 
@@ -17,14 +18,14 @@ pub fn Sky.nearest(self, target: Spot) -> Size? {
   // A tie goes by the hems' own points, so that it doesn't matter which was drawn first.
   claim if result is some(found) {
     every other in @curtains {
-      rank(@curtains[found].hem, target) <= rank(other.hem, target)
+      rank(@curtains[found].design.hem, target) <= rank(other.design.hem, target)
     }
   }
 
   if @curtains.is_empty() { return none }
   var found = 0
   for i, curtain in @curtains {
-    if rank(curtain.hem, target) < rank(@curtains[found].hem, target) { found = i }
+    if rank(curtain.design.hem, target) < rank(@curtains[found].design.hem, target) { found = i }
   }
 
   found
@@ -36,9 +37,9 @@ fn rank(hem: Hem, target: Spot) -> (Int, Hem) {
 
 // Whether this curtain has a point that no point of any curtain is nearer than.
 spec fn Sky.is_nearest(self, position: Int, target: Spot) -> Bool {
-  any closest in @curtains[position].hem.points {
+  any closest in @curtains[position].design.hem.points {
     every other in @curtains {
-      every point in other.hem.points {
+      every point in other.design.hem.points {
         closest.squared_distance(target) <= point.squared_distance(target)
       }
     }
@@ -50,9 +51,9 @@ pub spec fn Sky.is_blown_from(self, before: Sky, flick: Flick) -> Bool {
   @curtains.size == before.curtains.size
     and (@curtains.is_empty() or any hit in 0..@curtains.size {
       before.is_nearest(hit, flick.at)
-        and @curtains[hit].hem == before.curtains[hit].hem
+        and @curtains[hit].design == before.curtains[hit].design
         and @curtains[hit].gusts
-          == before.curtains[hit].gusts + [Gust.of(flick, @curtains[hit].hem)]
+          == before.curtains[hit].gusts + [Gust.of(flick, @curtains[hit].design.hem)]
         and every i in 0..@curtains.size { i == hit or identical(@curtains[i], before.curtains[i]) }
     })
 }
@@ -61,7 +62,7 @@ pub fn Sky.blow(edit self, flick: Flick) {
   claim @is_blown_from(old self, flick)
 
   // No wind ever changes what the watcher drew.
-  claim every i in 0..@curtains.size { @curtains[i].hem == old @curtains[i].hem }
+  claim every i in 0..@curtains.size { @curtains[i].design == old @curtains[i].design }
 
   hit = @nearest(flick.at) else return
   @curtains[hit].catch_wind(flick)
@@ -74,32 +75,34 @@ pub fn Sky.advance(edit self, elapsed: Size) {
   @curtains = @curtains.map(curtain => curtain.after(elapsed))
 }
 
-// Makes these the sky's hems. A curtain that was hanging already keeps its gusts.
-pub fn Sky.hang(edit self, hems: [Hem]) {
-  claim @hems() == hems
-  claim every curtain in @curtains { curtain.is_calm() or (old @curtains).has(curtain) }
-
-  var spare = replace(edit @curtains, [])
-  for hem in hems {
-    match spare.find_where(curtain => curtain.hem == hem) {
-      some(i) => @curtains.push(spare.remove(i))
-      none => @curtains.push(Curtain { hem })
+// Makes these the sky's curtains. One that was hanging already keeps its gusts.
+pub fn Sky.hang(edit self, designs: [Design]) {
+  claim @designs() == designs
+  claim every curtain in @curtains {
+    curtain.is_calm() or any earlier in old @curtains {
+      earlier.design.is_same_curtain(curtain.design) and earlier.gusts == curtain.gusts
     }
   }
+
+  @curtains = designs.map(design => Curtain { design, gusts: @gusts_on(design) })
+}
+
+fn Sky.gusts_on(self, design: Design) -> List<Gust> {
+  @curtains.first_where(curtain => curtain.design.is_same_curtain(design))?.gusts else []
 }
 
 // The sky after frames that came these many milliseconds apart. It's here for its claim: once they
 // add up to seven seconds, every curtain is as it was drawn.
 pub fn Sky.after_frames(self, gaps: [Size]) -> Sky {
   claim if gaps.sum() >= 7000 {
-    result.curtains == @curtains.map(curtain => Curtain { hem: curtain.hem })
+    result.curtains == @curtains.map(curtain => Curtain { design: curtain.design })
   }
 
   var sky = copy self
   for i, gap in gaps {
     invariant sky.curtains.size == @curtains.size
     invariant every j, curtain in sky.curtains {
-      curtain.hem == @curtains[j].hem and curtain.settles_within(7000 - gaps[..i].sum())
+      curtain.design == @curtains[j].design and curtain.settles_within(7000 - gaps[..i].sum())
     }
 
     sky.advance(gap)

@@ -1,10 +1,13 @@
 import ./gust { lifetime }
 import ./hem { Point }
+import ./history { Composition }
 import ./samples { hem_through, level_hem }
+
+fn designs_of(hems: [Hem]) -> List<Design> { Composition {}.newcomers(hems) }
 
 fn sky_of(hems: [Hem]) -> Sky {
   var sky = Sky {}
-  sky.hang(hems)
+  sky.hang(designs_of(hems))
   sky
 }
 
@@ -13,7 +16,7 @@ fn flick_at(x: Int, y: Int) -> Flick {
 }
 
 fn stirred_hems(sky: Sky) -> List<Hem> {
-  sky.curtains.filter(curtain => not curtain.is_calm()).map(curtain => curtain.hem)
+  sky.curtains.filter(curtain => not curtain.is_calm()).map(curtain => curtain.design.hem)
 }
 
 test "a gust reaches the nearest curtain alone, and then the sky is as it was" {
@@ -76,13 +79,14 @@ test "nearness is as the crow flies" {
 }
 
 test "two gusts each last seven seconds at 125 frames a second" {
-  var sky = sky_of([level_hem(2000), level_hem(4000)])
+  hems = [level_hem(2000), level_hem(4000)]
+  var sky = sky_of(hems)
   sky.blow(flick_at(0, 2000))
   sky = sky.after_frames(List.filled(125, 8))
   sky.blow(flick_at(0, 4000))
-  expect stirred_hems(sky.after_frames(List.filled(749, 8))) == sky.hems()
+  expect stirred_hems(sky.after_frames(List.filled(749, 8))) == hems
   expect stirred_hems(sky.after_frames(List.filled(750, 8))) == [level_hem(4000)]
-  expect sky.after_frames(List.filled(875, 8)) == sky_of(sky.hems())
+  expect sky.after_frames(List.filled(875, 8)) == sky_of(hems)
 }
 
 test "a gust in an empty sky does nothing" {
@@ -94,13 +98,13 @@ test "a gust in an empty sky does nothing" {
 test "a gust goes on while other curtains come and go" {
   var sky = sky_of([level_hem(2000), level_hem(4000)])
   sky.blow(flick_at(0, 4000))
-  sky.hang([level_hem(4000), level_hem(6000)])
+  sky.hang(designs_of([level_hem(4000), level_hem(6000)]))
   expect stirred_hems(sky) == [level_hem(4000)]
 }
 
 test "a line that's drawn again doesn't share the first one's gust" {
   var sky = sky_of([level_hem(4000)])
   sky.blow(flick_at(0, 4000))
-  sky.hang([level_hem(4000), level_hem(4000)])
+  sky.hang(designs_of([level_hem(4000), level_hem(4000)]))
   expect sky.curtains.map(curtain => curtain.gusts.size) == [1, 0]
 }

@@ -1,0 +1,52 @@
+// All that's kept of a curtain, which is everything but its gusts.
+import json { Json }
+import ./hem { Hem }
+
+// Tells a curtain from the others in its sky, however it's shaped, and in every tab.
+pub type Id = Size
+
+pub type Seed = Int where 0 <= it < 1000
+
+// `seed` picks the pattern of the rays.
+pub data Design { id: Id, hem: Hem, seed: Seed }
+pub Design is Json
+
+// A curtain as it's first hung. Its id comes from its line, so that tabs agree on the ids in a sky
+// that hasn't been stored with any.
+pub fn Design.new(hem: Hem) -> Design {
+  claim result.hem == hem
+
+  var id: Id = 0
+  for point in hem.points {
+    id = (id * 8191 + point.x * 31 + point.y).floor_mod(999_999_937)
+  }
+
+  start = hem.points[0]
+  Design { id, hem, seed: (start.x * 7 + start.y * 13).floor_mod(1000) }
+}
+
+// Whether these are one curtain, however it has been shaped. Two lines' ids may match by chance,
+// and a gust mustn't then be left beyond the end of the shorter.
+pub fn Design.is_same_curtain(self, other: Design) -> Bool {
+  @id == other.id and @hem.points.size == other.hem.points.size
+}
+
+// New curtains on these lines, each with an id that wasn't yet taken.
+pub fn designs_for(hems: [Hem], edit taken: Set<Id>) -> List<Design> {
+  var designs = List<Design>()
+  for hem in hems {
+    var design = Design(hem)
+    while taken.has(design.id) { design.id += 1 }
+    taken.add(design.id)
+    designs.push(design)
+  }
+
+  designs
+}
+
+test "a line that's drawn again gets an id of its own" (hem: Hem) {
+  var taken = Set.of([Design(hem).id])
+  designs = designs_for([hem, hem], edit taken) + [Design(hem)]
+  expect Set.of(designs.map(design => design.id)).size == 3
+  expect designs.all(design => design.hem == hem and design.seed == designs[0].seed)
+}

@@ -10,18 +10,33 @@ import ./pixel { Pixel, blend, blend_rows, pixel_of, share_of }
 const nitrogen_color = rgb(0.4, 0.02, 0.34)
 const green_color = rgb(0.05, 0.58, 0.145)
 const red_color = rgb(0.066, 0.003, 0.016)
+const crimson_color = rgb(0.56, 0.014, 0.042)
+const violet_color = rgb(0.085, 0.014, 0.24)
 
 // One gas's light in each row of each column, where 1 is a plain curtain at its brightest.
 type Layer = List<List<F32>>
 
-pub data Glow { grid: Grid, nitrogen: Layer, green: Layer, red: Layer }
+// The light of a gas that only some skies have.
+data Tint { color: Rgb, layer: Layer }
+
+pub data Glow { grid: Grid, nitrogen: Layer, green: Layer, red: Layer, tints: List<Tint> }
 
 pub fn Glow.of(light: Light, lens: Lens) -> Glow {
+  var tints = List<Tint>()
+  if light.crimson is some(plane) {
+    tints.push(Tint { color: crimson_color, layer: layer_of(plane, :low_red_oxygen, lens) })
+  }
+
+  if light.violet is some(plane) {
+    tints.push(Tint { color: violet_color, layer: layer_of(plane, :nitrogen_ions, lens) })
+  }
+
   Glow {
     grid: lens.grid(),
     nitrogen: layer_of(light.nitrogen, :nitrogen, lens),
     green: layer_of(light.green, :green_oxygen, lens),
     red: layer_of(light.red, :red_oxygen, lens),
+    tints,
   }
 }
 
@@ -57,6 +72,9 @@ fn Glow.mean_color(self, column: Int, row: Int, side: Int) -> Rgb {
       math.sum(@green[x][first_row..end_row]),
       math.sum(@red[x][first_row..end_row]),
     )
+    for tint in @tints {
+      color += tint.color * math.sum(tint.layer[x][first_row..end_row])
+    }
   }
 
   color / F32(side * side)
@@ -73,11 +91,18 @@ fn Glow.shade(self, halo: Halo) -> List<Pixel> {
   var column = List<Pixel>.filled(@grid.rows, 0)
   for x in 0..@grid.columns {
     halo.fill_column(x, edit backdrop)
+    for tint in @tints { add_tint(tint.color, tint.layer[x], edit backdrop) }
     shade_column(@nitrogen[x], @green[x], @red[x], backdrop, edit column)
     for y, pixel in column { cells[y * @grid.columns + x] = pixel }
   }
 
   cells
+}
+
+simd fn add_tint(color: Rgb, amounts: [F32], edit into: [Rgb]) {
+  require amounts.size == into.size
+
+  for y in 0..into.size { into[y] += color * amounts[y] }
 }
 
 simd fn shade_column(

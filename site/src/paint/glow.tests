@@ -8,11 +8,17 @@ fn mottled_light(seed: Int) -> Light {
   var rng = random.new(seed)
   grid = view.grid()
   planes = List.filled_by(
-    3,
+    5,
     _ => List.filled_by(grid.columns, _ => List.filled_by(grid.rows, _ => u32(rng.below(unit)))),
   )
 
-  Light { nitrogen: planes[0], green: planes[1], red: planes[2] }
+  Light {
+    nitrogen: planes[0],
+    green: planes[1],
+    red: planes[2],
+    crimson: planes[3],
+    violet: planes[4],
+  }
 }
 
 // The color of each cell of the sky, just before it's rounded to a pixel.
@@ -22,6 +28,7 @@ fn colors_of(light: Light) -> List<Rgb> {
   var colors = List<Rgb>(), backdrop = List.filled(glow.grid.rows, shading.black)
   for x in 0..glow.grid.columns {
     halo.fill_column(x, edit backdrop)
+    for tint in glow.tints { add_tint(tint.color, tint.layer[x], edit backdrop) }
     for y, behind in backdrop {
       colors += [behind, color_of(glow.nitrogen[x][y], glow.green[x][y], glow.red[x][y]) + behind]
     }
@@ -33,7 +40,13 @@ fn colors_of(light: Light) -> List<Rgb> {
 test "a trace of light in any cell lowers no color" (seed: u16, x: u8, y: u8, more: u8) {
   var light = mottled_light(seed)
   before = colors_of(light)
-  light.green[x % view.grid().columns][y % view.grid().rows] += more
+  (column, row) = (x % view.grid().columns, y % view.grid().rows)
+  if each(false, true) and edit light.violet is some(violet) {
+    violet[column][row] += more
+  } else {
+    light.green[column][row] += more
+  }
+
   for i, color in colors_of(light) {
     expect color.r >= before[i].r and color.g >= before[i].g and color.b >= before[i].b
   }

@@ -1,6 +1,7 @@
 import ../rules/gust { Flick }
 import ../rules/hem { Hem, Point, Spot, Stroke }
-import ../rules/samples { hem_through, level_hem }
+import ../rules/look { Color, Look }
+import ../rules/samples { curtain_with, hem_through, level_hem }
 import ./lens { Lens, Side }
 
 fn small_scenery() -> Scenery { Scenery(Lens { width: 120, height: 80 }) }
@@ -51,13 +52,13 @@ test "a faint curtain darkens no pixel that's far away from it" {
 }
 
 // A curtain in the middle of the view, in mid-gust if `age` is under seven seconds.
-type Sketch { corners: [Point; 3], flick: Flick, age: u16 }
+type Sketch { corners: [Point; 3], look: Look, flick: Flick, age: u16 }
 type Sketches = List<Sketch> where it.size <= 12
 
 fn curtain_of(sketch: Sketch) -> Curtain {
   var corners = sketch.corners.map(corner => (corner.x % 5000, Int(corner.y)))
   corners.push((6000, 3000))
-  var curtain = Curtain(hem_through(corners))
+  var curtain = curtain_with(sketch.look, hem_through(corners))
   curtain.catch_wind(sketch.flick)
   curtain.after(sketch.age % 9000)
 }
@@ -69,6 +70,36 @@ test "no curtain darkens a pixel of any sky" (others: Sketches, another: Sketch,
   before = paint(curtains, view, F64(seconds))
   after = paint(curtains + [curtain_of(another)], view, F64(seconds))
   expect every i in 0..before.pixels.size { after.pixels[i] >= before.pixels[i] }
+}
+
+test "a brighter setting darkens no pixel" (sketch: Sketch, seconds: u16) {
+  set_time_limit(120s)
+  view = Scenery(Lens { width: 48, height: 32 })
+  var curtain = curtain_of(sketch)
+  before = paint([curtain], view, F64(seconds))
+  curtain.design.look.brightness = min(sketch.look.brightness + 10, 200)
+  after = paint([curtain], view, F64(seconds))
+  expect every i in 0..before.pixels.size { after.pixels[i] >= before.pixels[i] }
+}
+
+// Red, green and blue, from the one that a curtain adds most of in this row to the least.
+fn hue_in_row(row: Int, color: Color) -> Text {
+  view = Scenery(Lens { width: 200, height: 150 })
+  lit = paint([curtain_with(Look { color }, level_hem(2500))], view, 3.0).pixels
+  dark = paint([], view, 3.0).pixels
+  at = (row * 200 + 100) * 4
+  [0, 1, 2].sorted_by(i => Int(dark[at + i]) - lit[at + i]).map(i => ["r", "g", "b"][i]).join("")
+}
+
+test "each color has its hue at the hem, high above it, and in the lake" {
+  (color, low, high) = each(
+    (Color.classic, "gbr", "r"),
+    (Color.green, "gbr", "g"),
+    (Color.crimson, "rbg", "r"),
+    (Color.violet, "gbr", "br"),
+  )
+  expect [74, 123].map(row => hue_in_row(row, color)) == [low, low]
+  expect [42, 138].all(row => hue_in_row(row, color).starts_with(high))
 }
 
 test "a curtain shines whatever its length, from the shortest to the longest" {
@@ -129,8 +160,13 @@ test "any scribble can be painted in any wind" (corners: [Point; 4], flick: Flic
 }
 
 // A saved drawing can have been edited, so its points needn't be evenly spaced.
-test "any hem that can be stored can be painted" (points: [Point; 8], flick: Flick, age: u16) {
-  var curtain = Curtain(Hem { points })
+test "any hem that can be stored can be painted" (
+  points: [Point; 8],
+  look: Look,
+  flick: Flick,
+  age: u16,
+) {
+  var curtain = curtain_with(look, Hem { points })
   curtain.catch_wind(flick)
   frame = paint([curtain.after(age % 7000)], Scenery(Lens { width: 24, height: 16 }), 1.0)
   expect frame.pixels.size == 24 * 16 * 4

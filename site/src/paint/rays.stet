@@ -9,6 +9,7 @@ import ../rules/curtain { Bead, Curtain }
 import ../rules/gas { Gas, last_level }
 import ../rules/hem { sky_height }
 import ../rules/light { Ray, full_strength, level_parts }
+import ../rules/look { Look, glows_in }
 import ./lens { Lens, zenith }
 
 // The Earth curves away, so even a hem that's on the horizon isn't infinitely far off. This is how
@@ -33,7 +34,10 @@ pub fn rays_of(curtain: Curtain, lens: Lens, seconds: F64) -> List<Ray> {
   )
 
   var rays = List<Ray>()
-  for i in 1..feet.size { add_stretch(edit rays, feet[i - 1], feet[i], lens) }
+  for i in 1..feet.size {
+    add_stretch(edit rays, feet[i - 1], feet[i], curtain.design.look, lens)
+  }
+
   rays
 }
 
@@ -71,7 +75,7 @@ fn foot_of(bead: Bead, lens: Lens, shimmer: Shimmer, fade: F64) -> Foot {
 }
 
 // Shares the stretch of sheet between two feet among the columns that it crosses.
-fn add_stretch(edit rays: List<Ray>, from: Foot, to: Foot, lens: Lens) {
+fn add_stretch(edit rays: List<Ray>, from: Foot, to: Foot, look: Look, lens: Lens) {
   (left, right) = if from.column <= to.column { (from, to) } else { (to, from) }
   span = max(right.column - left.column, 1e-6)
   length = span.hypot(depth_between(from, to) / lens.units_per_cell())
@@ -83,7 +87,10 @@ fn add_stretch(edit rays: List<Ray>, from: Foot, to: Foot, lens: Lens) {
     leaves = min((F64(column + 1) - left.column) / span, 1.0)
     foot = left + (right - left) * ((enters + leaves) / 2.0)
     for gas in Gas.all {
-      if ray_of(gas, foot, column, length * (leaves - enters), lens) is some(ray) { rays.push(ray) }
+      if not glows_in(gas, look.color) { continue }
+      if ray_of(gas, foot, column, length * (leaves - enters), look, lens) is some(ray) {
+        rays.push(ray)
+      }
     }
   }
 }
@@ -96,19 +103,20 @@ fn depth_between(from: Foot, to: Foot) -> F64 {
 }
 
 // `length` is how much of the sheet this ray stands for, where 1 just fills a column face-on.
-fn ray_of(gas: Gas, foot: Foot, column: Int, length: F64, lens: Lens) -> Ray? {
+fn ray_of(gas: Gas, foot: Foot, column: Int, length: F64, look: Look, lens: Lens) -> Ray? {
   brightness = match gas {
     :nitrogen => foot.glow * foot.excitement
-    :green_oxygen => foot.glow
+    :green_oxygen | :low_red_oxygen | :nitrogen_ions => foot.glow
     :red_oxygen => foot.haze
   }
 
-  strength = (brightness * length * F64(full_strength)).round().to_int_clamped(0, 65_535)
+  gain = F64(look.brightness) / 100.0
+  strength = (gain * brightness * length * F64(full_strength)).round().to_int_clamped(0, 65_535)
   if strength == 0 { return none }
 
-  bottom = elevation_at(gas.bottom, foot.elevation) / lens.units_per_cell()
-  top = elevation_at(gas.bottom + (gas.top - gas.bottom) * foot.stature, foot.elevation)
-    / lens.units_per_cell()
+  highest = gas.bottom + (gas.top - gas.bottom) * foot.stature
+  bottom = elevation_at(stretched(gas.bottom, look), foot.elevation) / lens.units_per_cell()
+  top = elevation_at(stretched(highest, look), foot.elevation) / lens.units_per_cell()
   pace = F64(last_level * level_parts) / max(top - bottom, 1.0)
   first_row = bottom.ceil().to_int_clamped(0, 1 << 16)
   Ray {
@@ -120,6 +128,11 @@ fn ray_of(gas: Gas, foot: Foot, column: Int, length: F64, lens: Lens) -> Ray? {
     pace: pace.to_int_clamped(0, 1 << 30),
     strength: u16(strength),
   }
+}
+
+// Scales an altitude's distance from the hem's, which is 1. At 100% nothing is even rounded.
+fn stretched(altitude: F64, look: Look) -> F64 {
+  altitude + (altitude - 1.0) * F64(look.height - 100) / 100.0
 }
 
 // The elevation at which a ray reaches `altitude`, which is a multiple of its hem's. This is

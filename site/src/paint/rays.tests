@@ -1,6 +1,6 @@
 import ../rules/hem { Hem, Point, Spot }
 import ../rules/light { Plane, gather }
-import ../rules/samples { hem_through, level_hem }
+import ../rules/samples { curtain_with, hem_through, level_hem }
 
 // A cell of this lens's grid is just under 59 sky units each way.
 const small = Lens { width: 800, height: 500 }
@@ -59,6 +59,25 @@ test "two curtains give exactly the sum of their light" {
   for column, cells in both {
     for row, cell in cells { expect cell == first[column][row] + second[column][row] }
   }
+}
+
+fn green_column(look: Look) -> List<u32> {
+  sheet = rays_of(curtain_with(look, level_hem(1500)), small, 0.0)
+  column_through(gather([sheet], :green_oxygen, small.grid()), 0, 1500)
+}
+
+test "brightness multiplies a curtain's light" {
+  brightness = 10 * each(1..=20)
+  usual = green_column(Look {}).sum(cell => F64(cell))
+  light = green_column(Look { brightness }).sum(cell => F64(cell))
+  expect (100.0 * light / usual).is_near(F64(brightness), 1.0)
+}
+
+test "height scales how far the rays rise from the hem" {
+  height = 10 * each(5..=15)
+  (usual, cells) = (green_column(Look {}), green_column(Look { height }))
+  expect (100 * lit_rows(cells) / lit_rows(usual) - height).abs() <= 8
+  expect 1450.0 < peak_elevation(cells) < 1700.0
 }
 
 test "the lens maps the picture's corners and horizon to the sky, and back" {

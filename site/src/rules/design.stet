@@ -1,6 +1,7 @@
 // All that's kept of a curtain, which is everything but its gusts.
 import json { Json }
 import ./hem { Hem }
+import ./look { Look }
 
 // Tells a curtain from the others in its sky, however it's shaped, and in every tab.
 pub type Id = Size
@@ -8,13 +9,13 @@ pub type Id = Size
 pub type Seed = Int where 0 <= it < 1000
 
 // `seed` picks the pattern of the rays.
-pub data Design { id: Id, hem: Hem, seed: Seed }
+pub data Design { id: Id, hem: Hem, seed: Seed, look: Look = Look {} }
 pub Design is Json
 
 // A curtain as it's first hung. Its id comes from its line, so that tabs agree on the ids in a sky
 // that hasn't been stored with any.
 pub fn Design.new(hem: Hem) -> Design {
-  claim result.hem == hem
+  claim result.hem == hem and result.look == Look { brightness: 100, height: 100, color: :classic }
 
   var id: Id = 0
   for point in hem.points {

@@ -37,18 +37,23 @@ pub type Sheet = List<Ray>
 // The light in each row of each column.
 pub type Plane = List<List<u32>>
 
-// All the light in the sky, by the gas that gives it.
-pub data Light { nitrogen: Plane, green: Plane, red: Plane }
+// All the light in the sky, by the gas that gives it. Many skies have no crimson or violet, and
+// are spared the work of those planes.
+pub data Light { nitrogen: Plane, green: Plane, red: Plane, crimson: Plane?, violet: Plane? }
 
 pub fn Light.of(sheets: [Sheet], grid: Grid) -> Light {
   claim is_sum_of(result.nitrogen, sheets, :nitrogen, grid)
   claim is_sum_of(result.green, sheets, :green_oxygen, grid)
   claim is_sum_of(result.red, sheets, :red_oxygen, grid)
+  claim is_sum_or_dark(result.crimson, sheets, :low_red_oxygen, grid)
+  claim is_sum_or_dark(result.violet, sheets, :nitrogen_ions, grid)
 
   Light {
     nitrogen: gather(sheets, :nitrogen, grid),
     green: gather(sheets, :green_oxygen, grid),
     red: gather(sheets, :red_oxygen, grid),
+    crimson: gather_any(sheets, :low_red_oxygen, grid),
+    violet: gather_any(sheets, :nitrogen_ions, grid),
   }
 }
 
@@ -77,6 +82,22 @@ spec fn is_sum_of(plane: Plane, sheets: [Sheet], gas: Gas, grid: Grid) -> Bool {
     plane[column].size == grid.rows
       and every row in 0..grid.rows { plane[column][row] == total_light(sheets, gas, column, row) }
   }
+}
+
+// The same, for a plane that's left out just when its gas has no rays.
+spec fn is_sum_or_dark(plane: Plane?, sheets: [Sheet], gas: Gas, grid: Grid) -> Bool {
+  match plane {
+    some(lit) => count_rays(sheets, gas) > 0 and is_sum_of(lit, sheets, gas, grid)
+    none => count_rays(sheets, gas) == 0
+  }
+}
+
+fn count_rays(sheets: [Sheet], gas: Gas) -> Int {
+  sheets.sum(sheet => sheet.count(ray => ray.gas == gas))
+}
+
+fn gather_any(sheets: [Sheet], gas: Gas, grid: Grid) -> Plane? {
+  if count_rays(sheets, gas) > 0 { gather(sheets, gas, grid) } else { none }
 }
 
 pub fn gather(sheets: [Sheet], gas: Gas, grid: Grid) -> Plane {

@@ -1,8 +1,10 @@
 // Hems for the other tests to hang.
 import json
+import ./curtain { Curtain }
 import ./design { Design }
 import ./hem { Hem, Point, Stroke }
 import ./history { Composition }
+import ./look { Look }
 
 pub fn hem_through(corners: [(Int, Int)]) -> Hem {
   points = corners.map(((x, y)) => Point { x, y })
@@ -13,6 +15,10 @@ pub fn hem_through(corners: [(Int, Int)]) -> Hem {
 
 // A straight hem, 9,000 units long, across the middle of the view.
 pub fn level_hem(y: Int) -> Hem { hem_through([(-4500, y), (4500, y)]) }
+
+pub fn curtain_with(look: Look, hem: Hem) -> Curtain {
+  Curtain { design: Design { ..Design(hem), look } }
+}
 
 // A drawing with a short hem at each of these heights.
 pub fn drawing_of(heights: [Int]) -> Composition {

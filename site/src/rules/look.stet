@@ -1,0 +1,29 @@
+// The settings of one curtain.
+import json { Json }
+import ./gas { Gas }
+
+// These are percentages.
+pub type Brightness = Int where 10 <= it <= 200 and it % 10 == 0
+pub type Height = Int where 50 <= it <= 150 and it % 10 == 0
+
+pub table Color | label: Str {
+  classic       | "Classic"
+  green         | "Green"
+  crimson       | "Crimson"
+  violet        | "Violet"
+}
+
+pub Color is Json
+
+pub data Look { brightness: Brightness = 100, height: Height = 100, color: Color = :classic }
+pub Look is Json
+
+// Green has no red at all, so it goes without the pink fringe that a gust lights.
+pub table glows_in(gas: Gas, color: Color) -> Bool {
+  :nitrogen       | :classic or :crimson or :violet => true
+  :green_oxygen   | :classic or :green or :violet   => true
+  :red_oxygen     | :classic or :crimson            => true
+  :low_red_oxygen | :crimson                        => true
+  :nitrogen_ions  | :violet                         => true
+  _               | _                               => false
+}

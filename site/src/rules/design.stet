@@ -32,6 +32,22 @@ pub fn Design.is_same_curtain(self, other: Design) -> Bool {
   @id == other.id and @hem.points.size == other.hem.points.size
 }
 
+// Settles a tie between two curtains by what can be seen of them, the brighter first on one line.
+// Only those that are alike in every way get as far as their ids.
+pub data Precedence { hem: Hem, dimness: Int, height: Int, color: Int, seed: Int, id: Int }
+pub Precedence is Ordered
+
+pub fn Design.precedence(self) -> Precedence {
+  Precedence {
+    hem: @hem,
+    dimness: -@look.brightness,
+    height: @look.height,
+    color: Int(@look.color),
+    seed: @seed,
+    id: @id,
+  }
+}
+
 // New curtains on these lines, each with an id that wasn't yet taken.
 pub fn designs_for(hems: [Hem], edit taken: Set<Id>) -> List<Design> {
   var designs = List<Design>()

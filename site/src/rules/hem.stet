@@ -71,6 +71,8 @@ pub fn Hem.nearest_position(self, target: Spot) -> Size {
   nearest
 }
 
+pub fn Hem.leftmost(self) -> Point { @points.min() else panic("a hem has points") }
+
 // The place at a position that may lie between two of the hem's points.
 pub fn Hem.place_at(self, position: F64) -> Vec2<F64> {
   before = position.to_int_clamped(0, @points.size - 2)

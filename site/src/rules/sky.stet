@@ -1,8 +1,8 @@
 // All the curtains that are hanging, and which of them a gust reaches.
 import ./curtain { Curtain }
-import ./design { Design }
+import ./design { Design, Id, Precedence }
 import ./gust { Flick, Gust }
-import ./hem { Hem, Spot }
+import ./hem { Spot }
 
 pub data Sky { curtains: List<Curtain> = [] }
 
@@ -15,24 +15,43 @@ pub fn Sky.nearest(self, target: Spot) -> Size? {
   claim (result is none) == @curtains.is_empty()
   claim if result is some(found) { found < @curtains.size and @is_nearest(found, target) }
 
-  // A tie goes by the hems' own points, so that it doesn't matter which was drawn first.
+  // A tie goes by the curtains' own lines and settings, so that it doesn't matter which was drawn
+  // first.
   claim if result is some(found) {
     every other in @curtains {
-      rank(@curtains[found].design.hem, target) <= rank(other.design.hem, target)
+      rank(@curtains[found].design, target) <= rank(other.design, target)
     }
   }
 
   if @curtains.is_empty() { return none }
   var found = 0
   for i, curtain in @curtains {
-    if rank(curtain.design.hem, target) < rank(@curtains[found].design.hem, target) { found = i }
+    if rank(curtain.design, target) < rank(@curtains[found].design, target) { found = i }
   }
 
   found
 }
 
-fn rank(hem: Hem, target: Spot) -> (Int, Hem) {
-  (hem.points[hem.nearest_position(target)].squared_distance(target), hem)
+fn rank(design: Design, target: Spot) -> (Int, Precedence) {
+  hem = design.hem
+  (hem.points[hem.nearest_position(target)].squared_distance(target), design.precedence())
+}
+
+pub fn Sky.position_of(self, id: Id) -> Size? {
+  @curtains.find_where(curtain => curtain.design.id == id)
+}
+
+pub type Way = previous | next
+
+// The curtain beside this one, by their leftmost points and wrapping round. From none, the next is
+// the first and the previous is the last.
+pub fn Sky.neighbor(self, from: Id?, way: Way) -> Id? {
+  var row = @designs().sorted_by(design => (design.hem.leftmost(), design.precedence()))
+  if way == :previous { row.reverse() }
+  match row.find_where(design => design.id == from) {
+    some(place) => row[(place + 1) % row.size].id
+    none => row.first()?.id
+  }
 }
 
 // Whether this curtain has a point that no point of any curtain is nearer than.
@@ -66,6 +85,20 @@ pub fn Sky.blow(edit self, flick: Flick) {
 
   hit = @nearest(flick.at) else return
   @curtains[hit].catch_wind(flick)
+}
+
+// Gives one curtain a new place or new settings. Its gusts carry on.
+pub fn Sky.reshape(edit self, design: Design) {
+  claim @curtains.size == old @curtains.size
+  claim every i, before in old @curtains {
+    @curtains[i].gusts == before.gusts
+      and (before.design.id == design.id or identical(@curtains[i], before))
+  }
+
+  claim if old @position_of(design.id) is some(i) { @curtains[i].design == design }
+
+  position = @position_of(design.id) else return
+  @curtains[position].design = design
 }
 
 // Each curtain ages by itself, so a gust never spreads from one to another.

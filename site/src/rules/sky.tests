@@ -1,6 +1,7 @@
 import ./gust { lifetime }
-import ./hem { Point }
+import ./hem { Hem, Point }
 import ./history { Composition }
+import ./look { Look }
 import ./samples { hem_through, level_hem }
 
 fn designs_of(hems: [Hem]) -> List<Design> { Composition {}.newcomers(hems) }
@@ -107,4 +108,58 @@ test "a line that's drawn again doesn't share the first one's gust" {
   sky.blow(flick_at(0, 4000))
   sky.hang(designs_of([level_hem(4000), level_hem(4000)]))
   expect sky.curtains.map(curtain => curtain.gusts.size) == [1, 0]
+}
+
+test "a gust goes with a curtain that's moved, here or in another tab" {
+  var sky = sky_of([level_hem(2000), level_hem(4000)])
+  sky.blow(flick_at(0, 4000))
+  [calm, stirred] = sky.designs() else panic("there are two")
+  moved = Design { ..stirred, hem: level_hem(6000) }
+  if each(false, true) { sky.reshape(moved) } else { sky.hang([moved, calm]) }
+  expect stirred_hems(sky) == [level_hem(6000)] and sky.designs().has(calm)
+}
+
+// The curtains that this many presses of J or K choose, from none.
+fn tour(sky: Sky, way: Way, presses: Int) -> List<Design> {
+  var chosen = List<Design>()
+  for _ in 0..presses {
+    id = sky.neighbor(chosen.last()?.id, way)
+    chosen += sky.designs().filter(design => design.id == id)
+  }
+
+  chosen
+}
+
+test "neighbors go by their leftmost points, wherever their lines begin, and wrap round" {
+  left = hem_through([(5000, 3000), (-6000, 3000), (0, 5000)])
+  (middle, right) = (level_hem(1000), hem_through([(-4000, 8000), (-3000, 8000)]))
+  sky = sky_of([middle, right, left])
+  expect tour(sky, :next, 4).map(design => design.hem) == [left, middle, right, left]
+  expect tour(sky, :previous, 4).map(design => design.hem) == [right, middle, left, right]
+  expect Sky {}.neighbor(none, :next) is none
+}
+
+// Curtains on one of two lines that start at the same point, so that they often tie.
+type Rivals = List<(Bool, Look)> where 1 <= it.size <= 12
+
+fn sky_of_rivals(rivals: [(Bool, Look)]) -> Sky {
+  hems =
+    rivals.map(((rises, _)) => hem_through([(0, 4000), (900, if rises { 5000 } else { 3000 })]))
+  var sky = sky_of(hems)
+  for i, (_, look) in rivals { sky.curtains[i].design.look = look }
+  sky
+}
+
+test "no tie goes by the order of drawing, and a tour misses no curtain" (
+  rivals: Rivals,
+  way: Way,
+) {
+  picks = [sky_of_rivals(rivals), sky_of_rivals(rivals.reversed())].map(sky => {
+    toured = tour(sky, way, rivals.size)
+    expect sky.designs().all(design => toured.has(design))
+    nearest = sky.designs()[sky.nearest(Spot { x: 0, y: 4000 }) else panic("there are some")]
+    (toured + [nearest]).map(design => (design.hem, design.look))
+  })
+
+  expect picks[0] == picks[1]
 }

@@ -147,8 +147,17 @@ test "a dense screen gets a sharper picture, with the line still under the point
 test "the controls and a new photo fit in the window, clear of each other" {
   set_time_limit(120s)
   tab = open_night()
-  (width, height) =
-    each((320, 320), (320, 568), (390, 800), (421, 800), (800, 380), (1090, 600), (1141, 600))
+  (width, height) = each(
+    (320, 320),
+    (320, 568),
+    (390, 800),
+    (421, 800),
+    (461, 800),
+    (800, 380),
+    (1090, 600),
+    (1141, 600),
+    (1201, 600),
+  )
   tab.resize(width, height)
   expose(tab, 200ms)
   wait(1s)
@@ -174,7 +183,7 @@ fn expect_easy_to_tap(tab: BrowserTab, selector: Str, width: Int) {
 
 test "in a narrow window, every control shows whole and is easy to tap" {
   set_time_limit(120s)
-  (has_touch, width) = each((true, 320), (false, 320), (true, 421))
+  (has_touch, width) = each((true, 320), (false, 320), (true, 421), (true, 461))
   tab = if has_touch { open_on_phone() } else { open_night() }
   tab.resize(width, 568)
   expose(tab, 200ms)

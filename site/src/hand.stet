@@ -3,15 +3,18 @@ import widgets/toasts
 import ./night
 import ./rules/gust { Flick }
 import ./rules/hem { Hem, Spot, Stroke }
+import ./rules/shift { Shift }
+import ./shaping
 
 pub table Tool | label: Str | hint: Str {
   draw         | "Draw"     | "Sweep a line across the sky. Double back to make a fold."
   wind         | "Wind"     | "Flick along a curtain’s hem to send curls down it."
   erase        | "Erase"    | "Press near a curtain to take it down."
+  shape        | "Shape"    | "Press near a curtain to choose it. Drag to move it."
 }
 
 // A gesture keeps the tool that it began with, even if a key picks another meanwhile.
-type Motion = drawing(Stroke) | flicking(from: Spot, since: F64) | erasing
+type Motion = drawing(Stroke) | flicking(from: Spot, since: F64) | erasing | moving(from: Spot)
 
 // One pointer has the sky at a time, so a second finger can't spoil a line.
 data Gesture { pointer: Int, motion: Motion }
@@ -23,7 +26,7 @@ var pointer_at: Spot? = none
 // The curtain that's being drawn, which shines before it's finished.
 pub live draft: Hem? = if @gesture?.motion is some(:drawing(stroke)) { stroke.hem() } else { none }
 
-// The line of the curtain that the wind or the eraser would reach.
+// The line of the curtain that the wind, the eraser or Shape would reach.
 pub live aimed_at: Hem? = nearest_hem(aim())
 
 pub live flick_trail: List<Spot>? = match (@gesture?.motion, @pointer_at) {
@@ -33,7 +36,7 @@ pub live flick_trail: List<Spot>? = match (@gesture?.motion, @pointer_at) {
 
 fn aim() -> Spot? {
   match @gesture?.motion {
-    some(:drawing(_)) => none
+    some(:drawing(_)) | some(:moving(_)) => none
     some(:flicking(from, _)) => from
     some(:erasing) => @pointer_at
     none => if @tool == :draw { none } else { @pointer_at }
@@ -44,19 +47,36 @@ fn nearest_hem(target: Spot?) -> Hem? {
   night.sky.curtains[try night.sky.nearest(try target)].design.hem
 }
 
-pub fn pick(tool: Tool) { @tool = tool }
+pub fn pick(tool: Tool) {
+  @tool = tool
+  if tool != :shape { shaping.end_choice() }
+}
 
 pub fn press(event: PointerEvent, at: Spot) {
   if event.button != 0 or is_another_pointer(event) { return }
   if @tool == :draw and not night.check_for_room() { return }
+  if @tool == :shape and not take_nearest(at) { return }
   motion: Motion = match @tool {
     :draw => :drawing(Stroke(at.in_sky()))
     :wind => :flicking(from: at, since: event.time_stamp)
     :erase => :erasing
+    :shape => :moving(from: at)
   }
 
   @gesture = Gesture { pointer: event.id, motion }
   @pointer_at = at
+}
+
+// Returns false if there's no curtain to take.
+fn take_nearest(to: Spot) -> Bool {
+  shaping.choose_nearest(to)
+  if shaping.chosen is none {
+    toasts.show("There’s no curtain to shape. Draw one first.")
+    return false
+  }
+
+  shaping.take_hold(:line)
+  true
 }
 
 pub fn move(event: PointerEvent, to: Spot) {
@@ -64,6 +84,10 @@ pub fn move(event: PointerEvent, to: Spot) {
   @pointer_at = to
   if edit @gesture is some(Gesture { motion: :drawing(stroke), .. }) {
     stroke.sweep_to(to.in_sky())
+  }
+
+  if @gesture?.motion is some(:moving(from)) {
+    shaping.move(:line, Shift { rightward: to.x - from.x, upward: to.y - from.y })
   }
 }
 
@@ -75,6 +99,7 @@ pub fn lift(event: PointerEvent, at: Spot) {
     :drawing(stroke) => finish_drawing(stroke)
     :flicking(from, since) => night.blow(Flick.between(from, at, event.time_stamp - since))
     :erasing => night.take_down(at)
+    :moving(_) => shaping.let_go(:line)
   }
 }
 
@@ -87,10 +112,21 @@ fn finish_drawing(stroke: Stroke) {
 }
 
 pub fn lose(event: PointerEvent) {
-  if not is_another_pointer(event) { cancel() }
+  if is_another_pointer(event) { return }
+  @gesture = none
+  shaping.drop(:line)
 }
 
-pub fn cancel() { @gesture = none }
+// Drops whatever is under way, or else ends the choice of a curtain.
+pub fn cancel() {
+  if shaping.handle is some(handle) {
+    shaping.drop(handle)
+  } else if @gesture is none {
+    shaping.end_choice()
+  }
+
+  @gesture = none
+}
 
 pub fn leave(event: PointerEvent) {
   if not is_another_pointer(event) { @pointer_at = none }

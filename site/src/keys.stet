@@ -24,12 +24,13 @@ pub const commands: List<Command<Action>> = [
   Command { id: :pick(:draw), label: "Draw", keys: "d" },
   Command { id: :pick(:wind), label: "Wind", keys: "w" },
   Command { id: :pick(:erase), label: "Erase", keys: "e" },
+  Command { id: :pick(:shape), label: "Shape", keys: "v" },
   Command { id: :gust, label: "Send a gust somewhere", keys: "g" },
   Command { id: :surprise, label: "Surprise me with a new sky", keys: "n" },
   Command { id: :clear, label: "Clear the sky", keys: "c" },
   Command { id: :undo, label: "Undo", keys: "mod+z" },
   Command { id: :redo, label: "Redo", keys: "mod+shift+z" },
-  Command { id: :cancel, label: "Drop a stroke midway", keys: "escape" },
+  Command { id: :cancel, label: "Drop a drag, or the choice", keys: "escape" },
   Command { id: :still, label: "Still the night", keys: "p" },
   Command { id: :album, label: "Album", keys: "a" },
   Command { id: :guide, label: "This guide", keys: "?" },

@@ -9,6 +9,7 @@ import ./rules/history { Composition, History, most_curtains }
 import ./rules/history_text
 import ./rules/old_sky { Drawing }
 import ./rules/sky { Sky }
+import ./shaping
 
 const opening_seed = 9
 
@@ -40,6 +41,7 @@ live inherited_drawing = storage.slot(
   on.outside_change: if @saved.found is none { take_up_saved() },
 )
 
+// This shows the history's drawing, apart from a change to one curtain that's being tried out.
 pub var sky = Sky {}
 
 // The sky's drawing, with its steps. `saved` has fewer steps if the browser is short of room.
@@ -83,18 +85,24 @@ fn history_from(hems: [Hem]) -> History {
 fn take_up_saved() { take_up(stored_history() else History {}) }
 
 fn take_up(history: History) {
+  is_redrawn = history.drawing != @history.drawing
   @history = history
-  @sky.hang(history.drawing.designs)
+  if is_redrawn { show() }
 }
 
 // Every change begins with this, since a tab that was frozen may not have heard of another's.
-fn catch_up() {
+pub fn catch_up() {
   @saved.read_again()
   if @saved.found is none { @inherited_history.read_again() }
 }
 
-fn show_and_save() {
+fn show() {
   @sky.hang(@history.drawing.designs)
+  shaping.follow_sky()
+}
+
+fn show_and_save() {
+  show()
   if not save(@history) { save_what_fits() }
 }
 
@@ -152,6 +160,16 @@ pub fn take_down(near: Spot) {
   _ = designs.remove(position)
   redraw(designs)
 }
+
+// Shows a curtain in another place or with other settings, without making a step.
+pub fn try_out(design: Design) { @sky.reshape(design) }
+
+pub fn keep_trial() {
+  catch_up()
+  redraw(@sky.designs())
+}
+
+pub fn drop_trial() { @sky.hang(@history.drawing.designs) }
 
 pub fn clear() {
   catch_up()

@@ -77,7 +77,7 @@
 }
 
 /* A narrow window has no room beside the toolbar, so a smaller card goes above it. */
-@media (max-width: 1140px) {
+@media (max-width: 1200px) {
   .latest {
     inset: auto 0.5rem calc(8rem + env(safe-area-inset-bottom)) auto;
     display: flex;
@@ -91,7 +91,7 @@
 }
 
 /* Here the toolbar has two rows of full height. */
-@media (max-width: 420px) and (min-height: 481px) {
+@media (max-width: 460px) and (min-height: 481px) {
   .latest { bottom: calc(11.5rem + env(safe-area-inset-bottom)) }
 }
 

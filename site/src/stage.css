@@ -14,6 +14,7 @@
 
 .sky.with-wind { cursor: grab }
 .sky.with-erase { cursor: pointer }
+.sky.with-shape { cursor: move }
 
 .guides {
   fill: none;
@@ -31,6 +32,12 @@ polyline { vector-effect: non-scaling-stroke }
 }
 
 .with-erase + .guides .aim { stroke: #ffb0b8; stroke-width: 3; opacity: 0.9 }
+
+.mark {
+  stroke-width: 2;
+  stroke-linejoin: round;
+  opacity: 0.75;
+}
 
 .trail {
   stroke: #ffe3a8;

@@ -9,6 +9,7 @@ import ./paint/sharpness { Sharpness }
 import ./rules/camera { Frame, Span }
 import ./rules/curtain { Curtain }
 import ./rules/hem { Hem, Spot }
+import ./shaping
 import ./studio { Scene, Shot, Studio }
 
 // The lens of the frame that's showing.
@@ -164,6 +165,9 @@ view Guides() {
   >
     if hand.aimed_at is some(hem) {
       <polyline class="aim" points={outline(hem.points.map(point => point.spot()))}/>
+    }
+    if shaping.chosen is some(design) {
+      <polyline class="mark" points={outline(design.hem.points.map(point => point.spot()))}/>
     }
     if hand.flick_trail is some(trail) { <polyline class="trail" points={outline(trail)}/> }
   </svg>

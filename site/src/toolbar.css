@@ -35,7 +35,7 @@
   display: grid;
   justify-items: center;
   gap: 0.2rem;
-  width: min(3.7rem, (95vw - 4.7rem) / 7);
+  width: min(3.7rem, (95vw - 4.7rem) / 8);
   padding: 0.5rem 0 0.4rem;
   border-radius: 0.9rem;
   color: var(--dim-starlight);
@@ -78,20 +78,20 @@
 .shutter[aria-pressed="true"] { background: var(--recording) }
 
 /* One row would make the buttons too narrow to tap, so Undo and those after it go on a second. */
-@media (max-width: 420px) {
+@media (max-width: 460px) {
   .bar {
     display: grid;
-    grid-template-columns: 3fr 1fr;
+    grid-template-columns: 4fr 1fr;
     justify-items: center;
     gap: 0.25rem 0;
   }
 
-  .cluster:last-child { grid-column: span 2 }
-  .tool { width: min(4.2rem, 22vw) }
+  .cluster:last-child { grid-column: span 2; justify-self: stretch }
+  .tool { flex: auto; width: min(4.2rem, 18vw) }
 }
 
 /* In a window that's short as well, the two rows mustn't cover the sky. */
-@media (max-width: 420px) and (max-height: 480px) {
+@media (max-width: 460px) and (max-height: 480px) {
   .dock { gap: 0.2rem; padding-bottom: max(0.25rem, env(safe-area-inset-bottom)) }
   .bar { gap: 0; padding-block: 0.1rem }
   .tool { gap: 0; padding-block: 0.2rem }

@@ -105,4 +105,5 @@ table icon_of(tool: Tool) -> icons.Drawing {
   :draw  => icons.spline
   :wind  => icons.wind
   :erase => icons.eraser
+  :shape => icons.move
 }

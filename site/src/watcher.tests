@@ -94,3 +94,44 @@ pub fn snapshot(tab: BrowserTab) -> List<u8> {
   tab.click("Put away")
   (tab.downloads().last() else panic("nothing was saved")).body
 }
+
+// Opens the page on an empty sky, with the night stilled.
+pub fn open_still_night() -> BrowserTab {
+  tab = open_night()
+  tab.press("p")
+  tab
+}
+
+// Two strokes that the tests of Shape share. A is level, and B slopes down above it.
+pub fn draw_a(tab: BrowserTab) { draw_level(tab, 300.0) }
+
+pub fn draw_b(tab: BrowserTab) { sweep(tab, [(200.0, 150.0), (600.0, 200.0)]) }
+
+pub fn choose_at(tab: BrowserTab, x: F64, y: F64) {
+  tab.press("v")
+  sweep(tab, [(x, y)])
+}
+
+pub fn has_choice(tab: BrowserTab) -> Bool { tab.count(css(".mark")) == 1 }
+
+// The points of the chosen curtain's mark.
+pub fn mark(tab: BrowserTab) -> List<(F64, F64)> {
+  points = tab.attribute(css(".mark"), "points") else panic("the mark has no points")
+  numbers = points.replace(",", " ").words().list().filter_map(word => word.to_float())
+  numbers.chunks(2).map(pair => (pair[0], pair[1]))
+}
+
+// Whether the mark runs straight between these places. A hem ends within three pixels of its
+// stroke.
+pub fn is_marked(tab: BrowserTab, from: (F64, F64), to: (F64, F64)) -> Bool {
+  points = mark(tab)
+  slope = (to.1 - from.1) / (to.0 - from.0)
+  (points[0].0 - from.0).abs() < 0.5
+    and (points[points.size - 1].0 - to.0).abs() < 3.0
+    and points.all(((x, y)) => (from.1 + slope * (x - from.0) - y).abs() < 0.5)
+}
+
+// How many steps are stored, for Undo and Redo together.
+pub fn step_count(tab: BrowserTab) -> Int {
+  (tab.stored(:unsent, "curtains") else panic("nothing is stored")).lines().size - 1
+}

@@ -1,6 +1,7 @@
 import ../rules/hem { Hem, Point, Spot }
 import ../rules/light { Plane, gather }
 import ../rules/samples { curtain_with, hem_through, level_hem }
+import ../rules/shift { Shift, shifted }
 
 // A cell of this lens's grid is just under 59 sky units each way.
 const small = Lens { width: 800, height: 500 }
@@ -78,6 +79,15 @@ test "height scales how far the rays rise from the hem" {
   (usual, cells) = (green_column(Look {}), green_column(Look { height }))
   expect (100 * lit_rows(cells) / lit_rows(usual) - height).abs() <= 8
   expect 1450.0 < peak_elevation(cells) < 1700.0
+}
+
+test "a curtain that's moved takes its pattern of rays along" {
+  var curtain = Curtain(level_hem(7000))
+  before = rays_of(curtain, small, 3.0)
+
+  // At this height, that's just 17 columns.
+  curtain.design.hem = shifted(curtain.design.hem, Shift { rightward: 750, upward: 0 }, 9000)
+  expect rays_of(curtain, small, 3.0) == before.map(ray => Ray { ..ray, column: ray.column + 17 })
 }
 
 test "the lens maps the picture's corners and horizon to the sky, and back" {

@@ -1,0 +1,68 @@
+// The curtain that this tab has chosen, and any change to it that's under way.
+//
+// Such a change shows in the sky at once, but it's stored as a step only when it's let go of.
+import ./night
+import ./rules/design { Design, Id }
+import ./rules/hem { Spot, farthest_sideways, spacing }
+import ./rules/shift { Shift, shifted }
+import ./stage
+
+// What a change is being made with.
+pub type Handle = line
+
+// `original` is the curtain as it was when the change began.
+data Hold { handle: Handle, original: Design }
+
+var chosen_id: Id? = none
+var hold: Hold? = none
+
+pub live chosen: Design? = design_of(@chosen_id)
+pub live handle: Handle? = @hold?.handle
+
+fn design_of(id: Id?) -> Design? { night.sky.curtains[try night.sky.position_of(try id)].design }
+
+pub fn choose_nearest(to: Spot) {
+  night.catch_up()
+  @chosen_id = night.sky.nearest(to).map(position => night.sky.curtains[position].design.id)
+}
+
+pub fn end_choice() { @chosen_id = none }
+
+// Begins a change to the chosen curtain, and drops any other drag.
+pub fn take_hold(handle: Handle) {
+  night.catch_up()
+  if @hold is some(other) { drop(other.handle) }
+  original = @chosen else return
+  @hold = Hold { handle, original }
+}
+
+// Moves the curtain by this much in all, since the handle took hold of it.
+pub fn move(handle: Handle, shift: Shift) {
+  original = held_by(handle) else return
+
+  // This is just inside the window, so that a little of the line always shows.
+  edge = (stage.lens.half_width() - F64(spacing)).to_int_clamped(0, farthest_sideways)
+  night.try_out(Design { ..original, hem: shifted(original.hem, shift, edge) })
+}
+
+pub fn let_go(handle: Handle) {
+  if @handle != handle { return }
+  @hold = none
+  night.keep_trial()
+}
+
+pub fn drop(handle: Handle) {
+  if @handle != handle { return }
+  @hold = none
+  night.drop_trial()
+}
+
+fn held_by(handle: Handle) -> Design? {
+  if @handle == handle { @hold?.original } else { none }
+}
+
+// Hears that the sky has been hung afresh, which has undone any change that was under way.
+pub fn follow_sky() {
+  @hold = none
+  if @chosen is none { @chosen_id = none }
+}

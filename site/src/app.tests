@@ -1,6 +1,6 @@
 import test_tabs { BrowserTab, css, wait }
 import ./watcher {
-  curtain_count, draw_level, expose, has_hem_at, is_green, open_first_visit, open_night,
+  choose_at, curtain_count, draw_level, expose, has_hem_at, is_green, open_first_visit, open_night,
   open_on_phone, sky, snapshot, start_sweep, sweep,
 }
 
@@ -161,7 +161,19 @@ test "the controls and a new photo fit in the window, clear of each other" {
   tab.resize(width, height)
   expose(tab, 200ms)
   wait(1s)
-  boxes = [".bar", ".hint", ".latest", "nav", "h1"].map(part => tab.bounding_box(css(part)))
+  expect_apart(tab, [".bar", ".hint", ".latest", "nav", "h1"], width, height)
+
+  // A curtain's settings open, and the timer takes the hint's place.
+  tab.press("n")
+  choose_at(tab, 100.0, 90.0)
+  tab.click("Shutter")
+  var parts: List<Str> = [".bar", ".panel", ".hint", "nav", "h1"]
+  if height > 360 { parts.push(".latest") } else { expect not tab.is_visible("Save") }
+  expect_apart(tab, parts, width, height)
+}
+
+fn expect_apart(tab: BrowserTab, parts: [Str], width: Int, height: Int) {
+  boxes = parts.map(part => tab.bounding_box(css(part)))
   for i, box in boxes {
     expect box.x >= 0.0 and box.x + box.width <= F64(width)
     expect box.y >= 0.0 and box.y + box.height <= F64(height)
@@ -190,6 +202,10 @@ test "in a narrow window, every control shows whole and is easy to tap" {
   tab.press("g")
   wait(1s)
   expect_easy_to_tap(tab, "button", width)
+  tab.press("n")
+  choose_at(tab, 100.0, 200.0)
+  expect tab.count(css("input")) == 2
+  expect_easy_to_tap(tab, "button, input", width)
   tab.click("Dismiss")
   for dialog in ["Album", "Guide"] {
     tab.click(dialog)

@@ -54,6 +54,7 @@ pub fn pick(tool: Tool) {
 
 pub fn press(event: PointerEvent, at: Spot) {
   if event.button != 0 or is_another_pointer(event) { return }
+  if shaping.handle is some(:slider(_)) { return }
   if @tool == :draw and not night.check_for_room() { return }
   if @tool == :shape and not take_nearest(at) { return }
   motion: Motion = match @tool {

@@ -7,6 +7,7 @@ import ./guide
 import ./hand { Tool }
 import ./night
 import ./stage
+import ./shaping
 
 pub type Action =
   | pick(Tool)
@@ -53,7 +54,10 @@ pub fn press(event: KeyEvent) {
 }
 
 // This hears Enter and Space too, since the focus may have left the shutter's button by now.
-pub fn release(event: KeyEvent) { exposure.release(:key(event.code), event.time_stamp) }
+pub fn release(event: KeyEvent) {
+  exposure.release(:key(event.code), event.time_stamp)
+  shaping.let_go(:key(event.code))
+}
 
 // A key that types a letter of another alphabet than the Latin goes by its place on a US keyboard,
 // and any other by what it types.

@@ -90,8 +90,10 @@ fn take_up(history: History) {
   if is_redrawn { show() }
 }
 
-// Every change begins with this, since a tab that was frozen may not have heard of another's.
+// Every change begins with this, since a tab that was frozen may not have heard of another's, and
+// a key that's still down has yet to make its step.
 pub fn catch_up() {
+  shaping.end_key_press()
   @saved.read_again()
   if @saved.found is none { @inherited_history.read_again() }
 }

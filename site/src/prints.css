@@ -79,7 +79,7 @@
 /* A narrow window has no room beside the toolbar, so a smaller card goes above it. */
 @media (max-width: 1200px) {
   .latest {
-    inset: auto 0.5rem calc(8rem + env(safe-area-inset-bottom)) auto;
+    inset: auto 0.5rem calc(8rem + var(--panel-room, 0rem) + env(safe-area-inset-bottom)) auto;
     display: flex;
     gap: 0.4rem;
     width: min(21rem, 100vw - 1rem);
@@ -90,9 +90,21 @@
   .latest .legend { flex: 1; margin: 0 }
 }
 
+/* A curtain's settings come between the toolbar and the card, in one row or two. */
+.raised { --panel-room: 3.85rem }
+
+@media (max-width: 540px) {
+  .raised { --panel-room: 6.6rem }
+}
+
+/* With no room above them, the card waits until they're closed. */
+@media (max-width: 540px) and (max-height: 360px) {
+  .raised { display: none }
+}
+
 /* Here the toolbar has two rows of full height. */
 @media (max-width: 460px) and (min-height: 481px) {
-  .latest { bottom: calc(11.5rem + env(safe-area-inset-bottom)) }
+  .latest { bottom: calc(11.5rem + var(--panel-room, 0rem) + env(safe-area-inset-bottom)) }
 }
 
 @media (prefers-reduced-motion: reduce) {

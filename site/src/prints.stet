@@ -4,11 +4,17 @@ import extra/zoomable { Zoomable }
 import widgets/dialog
 import ./album { Print }
 import ./exposure
+import ./shaping
 
 pub view LatestPrint() {
   print = album.latest else return
 
-  <aside class="latest" key={print.id} aria-label="Your latest photo">
+  <aside
+    class="latest"
+    class.raised={shaping.chosen is not none}
+    key={print.id}
+    aria-label="Your latest photo"
+  >
     <button class="plain thumbnail" on.click={album.open()}>
       <img file={print.file} alt="See it in the album"/>
     </button>

@@ -4,11 +4,13 @@
 import ./night
 import ./rules/design { Design, Id }
 import ./rules/hem { Spot, farthest_sideways, spacing }
+import ./rules/look { Setting }
 import ./rules/shift { Shift, shifted }
 import ./stage
 
-// What a change is being made with.
-pub type Handle = line
+// What a change is being made with: a pointer that's dragging the line or a slider, a key that's
+// down, or a click, which is over at once.
+pub type Handle = line | slider(pointer: Int) | key(code: Text) | click
 
 // `original` is the curtain as it was when the change began.
 data Hold { handle: Handle, original: Design }
@@ -23,10 +25,16 @@ fn design_of(id: Id?) -> Design? { night.sky.curtains[try night.sky.position_of(
 
 pub fn choose_nearest(to: Spot) {
   night.catch_up()
-  @chosen_id = night.sky.nearest(to).map(position => night.sky.curtains[position].design.id)
+  choose(night.sky.nearest(to).map(position => night.sky.curtains[position].design.id))
 }
 
-pub fn end_choice() { @chosen_id = none }
+pub fn end_choice() { choose(none) }
+
+// A drag in the sky keeps its curtain, but a slider or a key is done once the choice moves on.
+fn choose(id: Id?) {
+  @chosen_id = id
+  if @handle is some(handle) and handle != :line { let_go(handle) }
+}
 
 // Begins a change to the chosen curtain, and drops any other drag.
 pub fn take_hold(handle: Handle) {
@@ -45,6 +53,17 @@ pub fn move(handle: Handle, shift: Shift) {
   night.try_out(Design { ..original, hem: shifted(original.hem, shift, edge) })
 }
 
+pub fn adjust(handle: Handle, setting: Setting) {
+  original = held_by(handle) else return
+  night.try_out(Design { ..original, look: original.look.changed_by(setting) })
+}
+
+pub fn adjust_at_once(setting: Setting) {
+  take_hold(:click)
+  adjust(:click, setting)
+  let_go(:click)
+}
+
 pub fn let_go(handle: Handle) {
   if @handle != handle { return }
   @hold = none
@@ -55,6 +74,18 @@ pub fn drop(handle: Handle) {
   if @handle != handle { return }
   @hold = none
   night.drop_trial()
+}
+
+pub fn end_key_press() {
+  if @handle is some(:key(code)) { let_go(:key(code)) }
+}
+
+// A key that's let go in another window is never reported.
+task end_key_press_when_left {
+  loop {
+    await Window.wait_for(["blur", "visibilitychange", "pagehide"])
+    end_key_press()
+  }
 }
 
 fn held_by(handle: Handle) -> Design? {

@@ -150,6 +150,8 @@ pub view Stage() {
     on.pointerup={hand.lift(event, spot_of(event))}
     on.pointercancel={hand.lose(event)}
     on.pointerleave={hand.leave(event)}
+    // A tap's click would land on the panel, if that has just opened under the finger.
+    on.touchend={if hand.tool == :shape { event.prevent_default() }}
   ></canvas>
   <Guides/>
   if exposure.shutter.is_open() { <div class="viewfinder"></div> }

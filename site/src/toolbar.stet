@@ -3,12 +3,14 @@ import icons { Icon }
 import ./exposure
 import ./hand { Tool }
 import ./night
+import ./panel { Panel }
 import ./rules/shutter { Grip }
 import ./stage
 
 pub view Toolbar() {
   <footer class="dock">
     if exposure.shutter.is_open() { <Readout/> } else { <p class="hint">{hand.tool.hint}</p> }
+    <Panel/>
     <div class="bar">
       <div class="cluster" role="group" aria-label="Tools">
         for tool in Tool.all {

@@ -18,6 +18,16 @@ pub Color is Json
 pub data Look { brightness: Brightness = 100, height: Height = 100, color: Color = :classic }
 pub Look is Json
 
+pub type Setting = brightness(Brightness) | height(Height) | color(Color)
+
+pub fn Look.changed_by(self, setting: Setting) -> Look {
+  match setting {
+    :brightness(brightness) => Look { ..self, brightness }
+    :height(height) => Look { ..self, height }
+    :color(color) => Look { ..self, color }
+  }
+}
+
 // Green has no red at all, so it goes without the pink fringe that a gust lights.
 pub table glows_in(gas: Gas, color: Color) -> Bool {
   :nitrogen       | :classic or :crimson or :violet => true

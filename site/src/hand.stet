@@ -4,6 +4,7 @@ import ./night
 import ./rules/gust { Flick }
 import ./rules/hem { Hem, Spot, Stroke }
 import ./rules/shift { Shift }
+import ./rules/sky { Way }
 import ./shaping
 
 pub table Tool | label: Str | hint: Str {
@@ -71,13 +72,20 @@ pub fn press(event: PointerEvent, at: Spot) {
 // Returns false if there's no curtain to take.
 fn take_nearest(to: Spot) -> Bool {
   shaping.choose_nearest(to)
-  if shaping.chosen is none {
-    toasts.show("There’s no curtain to shape. Draw one first.")
-    return false
-  }
-
   shaping.take_hold(:line)
-  true
+  check_for_choice()
+}
+
+pub fn choose_neighbor(way: Way) {
+  pick(:shape)
+  shaping.choose_neighbor(way)
+  _ = check_for_choice()
+}
+
+fn check_for_choice() -> Bool {
+  if shaping.chosen is not none { return true }
+  toasts.show("There’s no curtain to shape. Draw one first.")
+  false
 }
 
 pub fn move(event: PointerEvent, to: Spot) {

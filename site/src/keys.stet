@@ -6,11 +6,17 @@ import ./exposure
 import ./guide
 import ./hand { Tool }
 import ./night
+import ./rules/hem { sky_height }
+import ./rules/shift { Shift }
+import ./rules/sky { Way }
 import ./stage
 import ./shaping
 
 pub type Action =
   | pick(Tool)
+  | choose(Way)
+  | nudge(rightward: Int, upward: Int)
+  | erase_chosen
   | gust
   | surprise
   | undo
@@ -21,11 +27,15 @@ pub type Action =
   | guide
   | cancel
 
+const nudge_length = sky_height / 100
+
 pub const commands: List<Command<Action>> = [
   Command { id: :pick(:draw), label: "Draw", keys: "d" },
   Command { id: :pick(:wind), label: "Wind", keys: "w" },
   Command { id: :pick(:erase), label: "Erase", keys: "e" },
   Command { id: :pick(:shape), label: "Shape", keys: "v" },
+  Command { id: :choose(:previous), label: "Choose the previous curtain", keys: "j" },
+  Command { id: :choose(:next), label: "Choose the next curtain", keys: "k" },
   Command { id: :gust, label: "Send a gust somewhere", keys: "g" },
   Command { id: :surprise, label: "Surprise me with a new sky", keys: "n" },
   Command { id: :clear, label: "Clear the sky", keys: "c" },
@@ -36,6 +46,18 @@ pub const commands: List<Command<Action>> = [
   Command { id: :album, label: "Album", keys: "a" },
   Command { id: :guide, label: "This guide", keys: "?" },
 ]
+
+// The guide gives these in a sentence, and not a row each.
+const commands_for_chosen: List<Command<Action>> = [
+  Command { id: :nudge(-nudge_length, 0), label: "Move it left", keys: "left" },
+  Command { id: :nudge(nudge_length, 0), label: "Move it right", keys: "right" },
+  Command { id: :nudge(0, nudge_length), label: "Move it up", keys: "up" },
+  Command { id: :nudge(0, -nudge_length), label: "Move it down", keys: "down" },
+  Command { id: :erase_chosen, label: "Erase it", keys: "delete" },
+  Command { id: :erase_chosen, label: "Erase it", keys: "backspace" },
+]
+
+live commands_now = if shaping.chosen is none { commands } else { commands + commands_for_chosen }
 
 var listener = shortcuts.Listener()
 
@@ -49,8 +71,8 @@ pub fn press(event: KeyEvent) {
   }
 
   // Given the key's place, the listener would also go by that for Ctrl with "à", or with a sign.
-  command = @listener.press(KeyEvent { ..event, key, code: "" }, commands) else return
-  if not event.repeat or command is :undo | :redo { run(command) }
+  command = @listener.press(KeyEvent { ..event, key, code: "" }, @commands_now) else return
+  if not event.repeat or command is :undo | :redo | :nudge(_, _) { run(command, event) }
 }
 
 // This hears Enter and Space too, since the focus may have left the shutter's button by now.
@@ -71,10 +93,17 @@ fn is_non_latin_letter(typed: Str) -> Bool {
   RegExp(`^(?![\p{sc=Latin}\p{sc=Common}\p{sc=Inherited}])[\p{L}\p{M}]`, "u").test(typed)
 }
 
-fn run(command: Action) {
+fn run(command: Action, event: KeyEvent) {
   match command {
     :pick(tool) => hand.pick(tool)
-    :gust => night.blow_somewhere()
+    :choose(way) => hand.choose_neighbor(way)
+    :nudge(rightward, upward) => shaping.nudge(event, Shift { rightward, upward })
+    :erase_chosen => if shaping.chosen is some(design) { night.erase(design.id) }
+    :gust => if shaping.chosen is some(design) {
+      night.blow_along(design)
+    } else {
+      night.blow_somewhere()
+    }
     :surprise => night.surprise(stage.lens.half_width())
     :undo => night.step_back()
     :redo => night.step_forward()

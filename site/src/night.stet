@@ -1,7 +1,7 @@
 // The sky that the page shows, and the ways in which it changes.
 import storage
 import widgets/toasts
-import ./rules/design { Design }
+import ./rules/design { Design, Id }
 import ./rules/forms { Form }
 import ./rules/gust { Flick }
 import ./rules/hem { Hem, Point, Spot }
@@ -157,7 +157,15 @@ pub fn hang(hem: Hem) {
 
 pub fn take_down(near: Spot) {
   catch_up()
-  position = @sky.nearest(near) else return
+  if @sky.nearest(near) is some(position) { remove(position) }
+}
+
+pub fn erase(id: Id) {
+  catch_up()
+  if @sky.position_of(id) is some(position) { remove(position) }
+}
+
+fn remove(position: Size) {
   var designs = copy @history.drawing.designs
   _ = designs.remove(position)
   redraw(designs)
@@ -203,12 +211,21 @@ pub fn blow(flick: Flick) {
 
 pub fn blow_somewhere() {
   if not check_for_curtain() { return }
-  points = @sky.curtains[Random.below(@count)].design.hem.points
+  @sky.blow(random_breeze(@sky.curtains[Random.below(@count)].design.hem))
+}
+
+pub fn blow_along(design: Design) {
+  position = @sky.position_of(design.id) else return
+  @sky.blow_along(position, random_breeze(design.hem))
+}
+
+fn random_breeze(hem: Hem) -> Flick {
+  points = hem.points
   position = Random.below(points.size)
 
   // The gust heads for the far end, to give it room.
   toward = points[if position < points.size / 2 { position + 1 } else { position - 1 }]
-  @sky.blow(breeze(points[position], toward))
+  breeze(points[position], toward)
 }
 
 // A sky that the page draws arrives with a gust, unless the watcher has asked for stillness.

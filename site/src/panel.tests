@@ -32,7 +32,7 @@ test "two curtains at half brightness give the light of one" {
   expect every i in 0..whole.size { half.bytes[i] <= whole[i] }
   tab.press("d")
   draw_a(tab)
-  choose_at(tab, 400.0, 300.0)
+  tab.press("k")
   set(tab, "Brightness", 50)
   both = tab.color_at(sky(), 400.0, 294.0)
   expect [both.r - noted.r, both.g - noted.g, both.b - noted.b].all(gap => gap.abs() <= 2)

@@ -6,14 +6,16 @@ import ./rules/design { Design, Id }
 import ./rules/hem { Spot, farthest_sideways, spacing }
 import ./rules/look { Setting }
 import ./rules/shift { Shift, shifted }
+import ./rules/sky { Way }
 import ./stage
 
 // What a change is being made with: a pointer that's dragging the line or a slider, a key that's
 // down, or a click, which is over at once.
 pub type Handle = line | slider(pointer: Int) | key(code: Text) | click
 
-// `original` is the curtain as it was when the change began.
-data Hold { handle: Handle, original: Design }
+// `original` is the curtain as it was when the change began, and `nudges` counts an arrow's
+// repeats.
+data Hold { handle: Handle, original: Design, nudges: Int = 0 }
 
 var chosen_id: Id? = none
 var hold: Hold? = none
@@ -28,6 +30,11 @@ pub fn choose_nearest(to: Spot) {
   choose(night.sky.nearest(to).map(position => night.sky.curtains[position].design.id))
 }
 
+pub fn choose_neighbor(way: Way) {
+  night.catch_up()
+  choose(night.sky.neighbor(@chosen_id, way))
+}
+
 pub fn end_choice() { choose(none) }
 
 // A drag in the sky keeps its curtain, but a slider or a key is done once the choice moves on.
@@ -39,9 +46,9 @@ fn choose(id: Id?) {
 // Begins a change to the chosen curtain, and drops any other drag.
 pub fn take_hold(handle: Handle) {
   night.catch_up()
-  if @hold is some(other) { drop(other.handle) }
-  original = @chosen else return
-  @hold = Hold { handle, original }
+  if @chosen is none { return }
+  if @handle is some(other) { drop(other) }
+  @hold = @chosen.map(original => Hold { handle, original })
 }
 
 // Moves the curtain by this much in all, since the handle took hold of it.
@@ -51,6 +58,15 @@ pub fn move(handle: Handle, shift: Shift) {
   // This is just inside the window, so that a little of the line always shows.
   edge = (stage.lens.half_width() - F64(spacing)).to_int_clamped(0, farthest_sideways)
   night.try_out(Design { ..original, hem: shifted(original.hem, shift, edge) })
+}
+
+// Moves the curtain a little further each time that a key repeats.
+pub fn nudge(event: KeyEvent, by: Shift) {
+  key = Handle.key(event.code)
+  if not event.repeat { take_hold(key) }
+  if edit @hold is some(hold) and hold.handle == key { hold.nudges += 1 }
+  times = @hold?.nudges else return
+  move(key, Shift { rightward: by.rightward * times, upward: by.upward * times })
 }
 
 pub fn adjust(handle: Handle, setting: Setting) {

@@ -1,6 +1,6 @@
 import test_tabs { BrowserTab, wait }
 import ./watcher {
-  choose_at, curtain_count, draw_a, draw_b, has_choice, has_hem_at, is_marked, mark,
+  choose_at, curtain_count, draw_a, draw_b, has_choice, has_hem_at, is_marked, is_stirred, mark,
   open_another_tab, open_still_night, reload, sky, snapshot, start_sweep, step_count, sweep,
 }
 
@@ -128,4 +128,91 @@ test "Shape on an empty sky gets a word of help" {
   tab = open_still_night()
   choose_at(tab, 400.0, 300.0)
   expect tab.is_visible("There’s no curtain to shape. Draw one first.")
+}
+
+test "keys choose a curtain, move it under its gust, and erase it" {
+  set_time_limit(180s)
+  tab = open_still_night()
+  draw_b(tab)
+  draw_a(tab)
+  for (key, is_b) in [("k", false), ("k", true), ("k", false)] {
+    tab.press(key)
+    expect is_b_marked(tab) == is_b and tab.attribute("Shape", "aria-pressed") == "true"
+  }
+
+  for _ in 0..10 { tab.press("up") }
+  expect is_marked(tab, (150.0, 259.0), (650.0, 259.0)) and step_count(tab) == 12
+  tab.press("g")
+  wait(1s)
+  tab.press("up")
+  for pause in [100ms, 900ms] {
+    wait(pause)
+    expect is_stirred(tab, 255.0)
+  }
+
+  wait(5s)
+  expect not is_stirred(tab, 255.0) and is_marked(tab, (150.0, 255.0), (650.0, 255.0))
+  tab.press("delete")
+  wait(100ms)
+  expect curtain_count(tab) == 1 and has_hem_at(tab, 400.0, 175.0) and not has_choice(tab)
+}
+
+test "with none chosen, arrows and Backspace do nothing, and J takes the last curtain" {
+  tab = open_still_night()
+  draw_b(tab)
+  draw_a(tab)
+  for key in ["down", "backspace", "j"] { tab.press(key) }
+  expect is_b_marked(tab) and step_count(tab) == 2
+  for key in ["down", "left", "left", "left", "right"] { tab.press(key) }
+  expect mark(tab)[0] == (191.8, 154.1)
+  tab.press("backspace")
+  expect curtain_count(tab) == 1
+}
+
+test "an arrow that repeats is one step, however its press ends" {
+  set_time_limit(120s)
+  tab = open_still_night()
+  draw_a(tab)
+  draw_b(tab)
+  tab.press("k")
+  tab.key_down("up")
+  for _ in 0..9 { tab.key_repeat("up") }
+  match each("release", "hide", "choose", "undo") {
+    "release" => tab.key_up("up")
+    "hide" => {
+      tab.hide()
+      tab.show()
+    }
+    "choose" => {
+      tab.press("k")
+      tab.key_repeat("up")
+      expect is_b_marked(tab)
+    }
+    else => for button in ["Undo", "Redo"] { tab.click(button) }
+  }
+
+  wait(100ms)
+  expect step_count(tab) == 3 and has_hem_at(tab, 400.0, 259.0)
+}
+
+test "an arrow that can't move its curtain is no step, and keeps Redo" {
+  tab = open_still_night()
+  sweep(tab, [(150.0, 408.0), (650.0, 408.0)])
+  for key in ["k", "up", "ctrl+z", "down"] { tab.press(key) }
+  expect mark(tab)[0] == (150.0, 408.0) and tab.is_enabled("Redo")
+}
+
+// A's rays shine over B's hem, so this erases A in mid-gust to see the other curtain by itself.
+test "G stirs the chosen curtain alone, even if another hangs on the same line" {
+  set_time_limit(180s)
+  tab = open_still_night()
+  is_twin = each(false, true)
+  if is_twin { draw_a(tab) } else { draw_b(tab) }
+  other_alone = snapshot(tab)
+  draw_a(tab)
+  for key in [if is_twin { "j" } else { "k" }, "g", "g", "g", "up"] { tab.press(key) }
+  wait(1s)
+  expect snapshot(tab) != snapshot(tab)
+  tab.press("delete")
+  expect snapshot(tab) == other_alone
 }

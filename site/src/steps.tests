@@ -5,7 +5,7 @@ import ./watcher { curtain_count, open_another_tab, open_night, reload, sweep }
 
 with test_tabs
 
-type Move = draw | erase | clear | surprise | undo | redo | reload | reopen
+type Move = draw | erase | clear | surprise | nudge | dim | undo | redo | reload | reopen
 
 // How many curtains a tab shows, and every point of the sky that a new one would open.
 fn look_at(tab: BrowserTab) -> (Int, Text) {
@@ -40,6 +40,12 @@ test "two tabs move along one list of the skies that have hung" {
       }
       :clear => tab.press("c")
       :surprise => tab.press("n")
+      :nudge => for key in ["k", "left"] { tab.press(key) }
+      :dim => if skies[now].0 > 0 {
+        tab.press("j")
+        tab.press_in("Brightness", "left")
+        tab.click("Close settings")
+      }
       :undo => {
         tab.press("ctrl+z")
         now = max(now - 1, 0)
@@ -55,7 +61,7 @@ test "two tabs move along one list of the skies that have hung" {
       }
     }
 
-    if move is :draw | :surprise or (move is :erase | :clear and skies[now].0 > 0) {
+    if move is :draw | :surprise or (move is :erase | :clear | :nudge | :dim and skies[now].0 > 0) {
       expect look_at(tab) != skies[now]
       skies = skies[..=now] + [look_at(tab)]
       now += 1

@@ -57,18 +57,21 @@ const shortcuts = [
   ["s", 0, after("", shows(".viewfinder", ".shutter"))],
   ["z", ctrl, after("nc", leaves(2))],
   ["z", ctrl | shift, after(["n", "c", ["z", ctrl]], leaves(0))],
+  ["v", 0, after("d", picks("Shape"))],
+  ["j", 0, after("nd", shows(".panel", ".panel .close"))],
+  ["k", 0, after("nd", shows(".panel", ".panel .close"))],
 ];
 
 // What the keys in those places type, with Caps Lock for one layout, and whether they're letters of
 // another alphabet. Thai and Hindi write some vowels as marks.
 const layouts = [
-  ["Russian", "в ц у п т с з ф ы я Я", true],
-  ["Russian in capitals", "В Ц У П Т С З Ф Ы Я я", true],
-  ["Greek", "δ ς ε γ ν ψ π α σ ζ Ζ", true],
-  ["Persian", "ی ص ث ل د ز ح ش س ظ ك", true],
-  ["Hindi", "् ै ा ु ल म ज ो े ॆ ऎ", true],
-  ["Latin with accents", "é ł ß ğ ñ ç ș å ı à À", false],
-  ["signs", "' , . µ ’ « ; € ² № (", false],
+  ["Russian", "в ц у п т с з ф ы я Я м о л", true],
+  ["Russian in capitals", "В Ц У П Т С З Ф Ы Я я М О Л", true],
+  ["Greek", "δ ς ε γ ν ψ π α σ ζ Ζ ω ξ κ", true],
+  ["Persian", "ی ص ث ل د ز ح ش س ظ ك ر ت ن", true],
+  ["Hindi", "् ै ा ु ल म ज ो े ॆ ऎ न र क", true],
+  ["Latin with accents", "é ł ß ğ ñ ç ș å ı à À ž ĵ ķ", false],
+  ["signs", "' , . µ ’ « ; € ² № ( » - =", false],
 ];
 
 await with_page(async (page) => {

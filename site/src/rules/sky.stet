@@ -87,6 +87,19 @@ pub fn Sky.blow(edit self, flick: Flick) {
   @curtains[hit].catch_wind(flick)
 }
 
+// Sends a gust along this curtain alone, even where another crosses it.
+pub fn Sky.blow_along(edit self, position: Size, flick: Flick) {
+  require position < @curtains.size
+  claim @curtains.size == old @curtains.size
+  claim every i, before in old @curtains {
+    @curtains[i].design == before.design
+      and @curtains[i].gusts
+        == before.gusts + (if i == position { [Gust.of(flick, before.design.hem)] } else { [] })
+  }
+
+  @curtains[position].catch_wind(flick)
+}
+
 // Gives one curtain a new place or new settings. Its gusts carry on.
 pub fn Sky.reshape(edit self, design: Design) {
   claim @curtains.size == old @curtains.size

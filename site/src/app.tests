@@ -1,4 +1,5 @@
 import test_tabs { BrowserTab, css, wait }
+import ./png_reader { read_png }
 import ./watcher {
   choose_at, curtain_count, draw_level, expose, has_hem_at, is_green, open_first_visit, open_night,
   open_on_phone, sky, snapshot, start_sweep, sweep,
@@ -213,6 +214,35 @@ test "in a narrow window, every control shows whole and is easy to tap" {
     expect_easy_to_tap(tab, "dialog button", width)
     tab.click("Close")
   }
+}
+
+test "a phone can shape a curtain during an exposure, whose photo has no mark or panel" {
+  set_time_limit(180s)
+  tab = open_on_phone()
+  tab.tap("Still the night")
+  tab.finger_down(sky(), 40.0, 200.0)
+  tab.finger_move(sky(), 280.0, 200.0)
+  tab.finger_up()
+  expect tab.count(css(".hint")) == 0
+  classic = read_png(snapshot(tab)).bytes
+  tab.tap("Shape")
+  tab.finger_down(sky(), 160.0, 200.0)
+  tab.finger_up()
+  expect_easy_to_tap(tab, "button, input", 320)
+  expect tab.bounding_box(css(".panel")).y >= 386.0 * 2.0 / 3.0
+
+  for button in ["Shutter", "Crimson", "Shutter"] {
+    tab.tap(button)
+    wait(500ms)
+  }
+
+  expect tab.texts(css(".latest .caption")) == ["1.0 s · 10 frames"]
+  tab.tap("Save")
+  photo = read_png(tab.downloads()[1].body).bytes
+  tab.tap("Close settings")
+  crimson = read_png(snapshot(tab)).bytes
+  expect crimson != classic
+  expect every i in 0..classic.size { photo[i] == (Int(classic[i]) + crimson[i] + 1) / 2 }
 }
 
 test "the page holds no more memory as its frames go by" {

@@ -24,6 +24,10 @@ pub var tool = Tool.draw
 var gesture: Gesture? = none
 var pointer_at: Spot? = none
 
+// The tools that have done their job since the page opened, and so need no hint.
+var used = Set<Tool>()
+pub live needs_hint = not @used.has(@tool)
+
 // The curtain that's being drawn, which shines before it's finished.
 pub live draft: Hem? = if @gesture?.motion is some(:drawing(stroke)) { stroke.hem() } else { none }
 
@@ -83,7 +87,11 @@ pub fn choose_neighbor(way: Way) {
 }
 
 fn check_for_choice() -> Bool {
-  if shaping.chosen is not none { return true }
+  if shaping.chosen is not none {
+    @used.add(:shape)
+    return true
+  }
+
   toasts.show("There’s no curtain to shape. Draw one first.")
   false
 }
@@ -106,8 +114,14 @@ pub fn lift(event: PointerEvent, at: Spot) {
   finished = @gesture.take() else return
   match finished.motion {
     :drawing(stroke) => finish_drawing(stroke)
-    :flicking(from, since) => night.blow(Flick.between(from, at, event.time_stamp - since))
-    :erasing => night.take_down(at)
+    :flicking(from, since) => {
+      if night.count > 0 { @used.add(:wind) }
+      night.blow(Flick.between(from, at, event.time_stamp - since))
+    }
+    :erasing => {
+      if night.count > 0 { @used.add(:erase) }
+      night.take_down(at)
+    }
     :moving(_) => shaping.let_go(:line)
   }
 }
@@ -115,7 +129,10 @@ pub fn lift(event: PointerEvent, at: Spot) {
 fn finish_drawing(stroke: Stroke) {
   if stroke.is_full() { toasts.show("That’s as long as one curtain can be.") }
   match stroke.hem() {
-    some(hem) => night.hang(hem)
+    some(hem) => {
+      @used.add(:draw)
+      night.hang(hem)
+    }
     none => toasts.show("Sweep a longer line to hang a curtain.")
   }
 }

@@ -1,7 +1,7 @@
 import test_tabs { BrowserTab, TestColor, css, wait }
 import ./watcher {
-  change_rate, curtain_count, draw_level, has_hem_at, is_stirred, open_night, real_screens, sky,
-  snapshot, start_sweep, sweep,
+  change_rate, curtain_count, draw_level, has_hem_at, is_stirred, open_night, real_screens, reload,
+  sky, snapshot, start_sweep, sweep,
 }
 
 with test_tabs
@@ -259,4 +259,25 @@ test "the other mouse button erases nothing" {
   tab.click("Erase")
   tab.right_click(sky())
   expect curtain_count(tab) == 1
+}
+
+test "each tool's hint goes once that tool has done its job, until a reload" {
+  set_time_limit(120s)
+  tab = open_night()
+  for tool in Tool.all {
+    tab.click(tool.label)
+    sweep(tab, [(400.0, 280.0)])
+  }
+
+  for tool in [Tool.draw, :wind, :shape, :erase] {
+    tab.click(tool.label)
+    expect tab.texts(css(".hint")) == [tool.hint]
+    draw_level(tab, 280.0)
+    expect tab.count(css(".hint")) == 0
+  }
+
+  tab.click("Draw")
+  expect tab.count(css(".hint")) == 0
+  reload(tab)
+  expect tab.texts(css(".hint")) == [Tool.draw.hint]
 }

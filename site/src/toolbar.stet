@@ -9,7 +9,11 @@ import ./stage
 
 pub view Toolbar() {
   <footer class="dock">
-    if exposure.shutter.is_open() { <Readout/> } else { <p class="hint">{hand.tool.hint}</p> }
+    if exposure.shutter.is_open() {
+      <Readout/>
+    } else if hand.needs_hint {
+      <p class="hint">{hand.tool.hint}</p>
+    }
     <Panel/>
     <div class="bar">
       <div class="cluster" role="group" aria-label="Tools">

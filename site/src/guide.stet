@@ -26,6 +26,20 @@ pub view Guide() {
           "Flick beside a hem, and curls run along it the way that you flicked. Only the nearest "
           "curtain stirs, and it always settles back on your line."
         </Topic>
+        <Topic icon={icons.move} title="Shape">
+          "Press near a curtain to choose it, and drag to move it. Its panel sets its brightness, "
+          "height and color. "
+          <kbd>"J"</kbd>
+          " and "
+          <kbd>"K"</kbd>
+          " choose too. Then the arrow keys move it, "
+          <kbd>"G"</kbd>
+          " stirs it alone, and "
+          <kbd>"Delete"</kbd>
+          " or "
+          <kbd>"Backspace"</kbd>
+          " erases it."
+        </Topic>
         <Topic icon={icons.aperture} title="Shutter">
           "Hold the round button, or "
           <kbd>"S"</kbd>

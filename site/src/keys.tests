@@ -53,6 +53,7 @@ test "the keyboard alone can fill the sky, clear it, undo and redo" {
 
   tab.press("?")
   expect tab.has_text(role(:dialog, "Guide"), "Send a gust somewhere")
+  expect tab.has_text(role(:dialog, "Guide"), "the arrow keys move it")
 }
 
 test "G sends a gust" {

@@ -9,7 +9,7 @@ import ../rules/curtain { Bead, Curtain }
 import ../rules/gas { Gas, last_level }
 import ../rules/hem { sky_height }
 import ../rules/light { Ray, full_strength, level_parts }
-import ../rules/look { Look, glows_in }
+import ../rules/look { Look }
 import ./lens { Lens, zenith }
 
 // The Earth curves away, so even a hem that's on the horizon isn't infinitely far off. This is how
@@ -24,6 +24,17 @@ const fading_points = 26.0
 data Foot { column: F64, elevation: F64, glow: F64, haze: F64, stature: F64, excitement: F64 }
 Foot is vector
 
+// A curtain's settings, worked out once for all of its rays.
+data Style { gases: List<Gas>, gain: F64, extra_height: F64 }
+
+fn Style.of(look: Look) -> Style {
+  Style {
+    gases: look.color.gases(),
+    gain: F64(look.brightness) / 100.0,
+    extra_height: F64(look.height - 100) / 100.0,
+  }
+}
+
 // Nothing here depends on the other curtains, or on when this one was drawn.
 pub fn rays_of(curtain: Curtain, lens: Lens, seconds: F64) -> List<Ray> {
   beads = curtain.beads()
@@ -33,10 +44,9 @@ pub fn rays_of(curtain: Curtain, lens: Lens, seconds: F64) -> List<Ray> {
     i => foot_of(beads[i], lens, shimmer(F64(i), seed, seconds), end_fade(i, beads.size)),
   )
 
+  style = Style.of(curtain.design.look)
   var rays = List<Ray>()
-  for i in 1..feet.size {
-    add_stretch(edit rays, feet[i - 1], feet[i], curtain.design.look, lens)
-  }
+  for i in 1..feet.size { add_stretch(edit rays, feet[i - 1], feet[i], style, lens) }
 
   rays
 }
@@ -75,7 +85,7 @@ fn foot_of(bead: Bead, lens: Lens, shimmer: Shimmer, fade: F64) -> Foot {
 }
 
 // Shares the stretch of sheet between two feet among the columns that it crosses.
-fn add_stretch(edit rays: List<Ray>, from: Foot, to: Foot, look: Look, lens: Lens) {
+fn add_stretch(edit rays: List<Ray>, from: Foot, to: Foot, style: Style, lens: Lens) {
   (left, right) = if from.column <= to.column { (from, to) } else { (to, from) }
   span = max(right.column - left.column, 1e-6)
   length = span.hypot(depth_between(from, to) / lens.units_per_cell())
@@ -86,9 +96,8 @@ fn add_stretch(edit rays: List<Ray>, from: Foot, to: Foot, look: Look, lens: Len
     enters = max((F64(column) - left.column) / span, 0.0)
     leaves = min((F64(column + 1) - left.column) / span, 1.0)
     foot = left + (right - left) * ((enters + leaves) / 2.0)
-    for gas in Gas.all {
-      if not glows_in(gas, look.color) { continue }
-      if ray_of(gas, foot, column, length * (leaves - enters), look, lens) is some(ray) {
+    for gas in style.gases {
+      if ray_of(gas, foot, column, length * (leaves - enters), style, lens) is some(ray) {
         rays.push(ray)
       }
     }
@@ -103,20 +112,20 @@ fn depth_between(from: Foot, to: Foot) -> F64 {
 }
 
 // `length` is how much of the sheet this ray stands for, where 1 just fills a column face-on.
-fn ray_of(gas: Gas, foot: Foot, column: Int, length: F64, look: Look, lens: Lens) -> Ray? {
+fn ray_of(gas: Gas, foot: Foot, column: Int, length: F64, style: Style, lens: Lens) -> Ray? {
   brightness = match gas {
     :nitrogen => foot.glow * foot.excitement
     :green_oxygen | :low_red_oxygen | :nitrogen_ions => foot.glow
     :red_oxygen => foot.haze
   }
 
-  gain = F64(look.brightness) / 100.0
-  strength = (gain * brightness * length * F64(full_strength)).round().to_int_clamped(0, 65_535)
+  strength =
+    (style.gain * brightness * length * F64(full_strength)).round().to_int_clamped(0, 65_535)
   if strength == 0 { return none }
 
   highest = gas.bottom + (gas.top - gas.bottom) * foot.stature
-  bottom = elevation_at(stretched(gas.bottom, look), foot.elevation) / lens.units_per_cell()
-  top = elevation_at(stretched(highest, look), foot.elevation) / lens.units_per_cell()
+  bottom = elevation_at(stretched(gas.bottom, style), foot.elevation) / lens.units_per_cell()
+  top = elevation_at(stretched(highest, style), foot.elevation) / lens.units_per_cell()
   pace = F64(last_level * level_parts) / max(top - bottom, 1.0)
   first_row = bottom.ceil().to_int_clamped(0, 1 << 16)
   Ray {
@@ -131,8 +140,8 @@ fn ray_of(gas: Gas, foot: Foot, column: Int, length: F64, look: Look, lens: Lens
 }
 
 // Scales an altitude's distance from the hem's, which is 1. At 100% nothing is even rounded.
-fn stretched(altitude: F64, look: Look) -> F64 {
-  altitude + (altitude - 1.0) * F64(look.height - 100) / 100.0
+fn stretched(altitude: F64, style: Style) -> F64 {
+  altitude + (altitude - 1.0) * style.extra_height
 }
 
 // The elevation at which a ray reaches `altitude`, which is a multiple of its hem's. This is

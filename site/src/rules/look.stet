@@ -29,11 +29,11 @@ pub fn Look.changed_by(self, setting: Setting) -> Look {
 }
 
 // Green has no red at all, so it goes without the pink fringe that a gust lights.
-pub table glows_in(gas: Gas, color: Color) -> Bool {
-  :nitrogen       | :classic or :crimson or :violet => true
-  :green_oxygen   | :classic or :green or :violet   => true
-  :red_oxygen     | :classic or :crimson            => true
-  :low_red_oxygen | :crimson                        => true
-  :nitrogen_ions  | :violet                         => true
-  _               | _                               => false
+pub fn Color.gases(self) -> List<Gas> {
+  match self {
+    :classic => [:nitrogen, :green_oxygen, :red_oxygen]
+    :green => [:green_oxygen]
+    :crimson => [:nitrogen, :low_red_oxygen, :red_oxygen]
+    :violet => [:nitrogen, :green_oxygen, :nitrogen_ions]
+  }
 }

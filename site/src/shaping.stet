@@ -5,7 +5,7 @@ import ./night
 import ./rules/design { Design, Id }
 import ./rules/hem { Spot, farthest_sideways, spacing }
 import ./rules/look { Setting }
-import ./rules/shift { Shift, shifted }
+import ./rules/shift { Shift }
 import ./rules/sky { Way }
 import ./stage
 
@@ -57,7 +57,7 @@ pub fn move(handle: Handle, shift: Shift) {
 
   // This is just inside the window, so that a little of the line always shows.
   edge = (stage.lens.half_width() - F64(spacing)).to_int_clamped(0, farthest_sideways)
-  night.try_out(Design { ..original, hem: shifted(original.hem, shift, edge) })
+  night.try_out(original.moved(shift, edge))
 }
 
 // Moves the curtain a little further each time that a key repeats.
@@ -71,7 +71,7 @@ pub fn nudge(event: KeyEvent, by: Shift) {
 
 pub fn adjust(handle: Handle, setting: Setting) {
   original = held_by(handle) else return
-  night.try_out(Design { ..original, look: original.look.changed_by(setting) })
+  night.try_out(original.adjusted(setting))
 }
 
 pub fn adjust_at_once(setting: Setting) {

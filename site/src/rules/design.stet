@@ -1,7 +1,8 @@
 // All that's kept of a curtain, which is everything but its gusts.
 import json { Json }
-import ./hem { Hem }
-import ./look { Look }
+import ./hem { Across, Hem }
+import ./look { Look, Setting }
+import ./shift { Shift, has_shape_of, shifted }
 
 // Tells a curtain from the others in its sky, however it's shaped, and in every tab.
 pub type Id = Size
@@ -30,6 +31,19 @@ pub fn Design.new(hem: Hem) -> Design {
 // and a gust mustn't then be left beyond the end of the shorter.
 pub fn Design.is_same_curtain(self, other: Design) -> Bool {
   @id == other.id and @hem.points.size == other.hem.points.size
+}
+
+pub fn Design.moved(self, wanted: Shift, edge: Across) -> Design {
+  claim result.is_same_curtain(self) and has_shape_of(result.hem, @hem)
+  claim result.seed == @seed and result.look == @look
+
+  Design { ..self, hem: shifted(@hem, wanted, edge) }
+}
+
+pub fn Design.adjusted(self, setting: Setting) -> Design {
+  claim result.is_same_curtain(self) and result.hem == @hem and result.seed == @seed
+
+  Design { ..self, look: @look.changed_by(setting) }
 }
 
 // Settles a tie between two curtains by what can be seen of them, the brighter first on one line.

@@ -3,7 +3,7 @@
 // change to the sky that's two seconds old has to outlast the browser's being killed.
 import assert from "node:assert/strict";
 import { setTimeout as sleep } from "node:timers/promises";
-import { ctrl, shift, with_page } from "./helpers/chromium.mjs";
+import { ctrl, shift, sky_key, stored_drawing, with_page } from "./helpers/chromium.mjs";
 
 const draw = (page, y) => page.sweep([150, y], [650, y]);
 
@@ -34,4 +34,19 @@ await with_page(async (page) => {
 
     assert.equal(await page.curtain_count(), count, `${name} was lost`);
   }
+
+  // So does a curtain's new place, and its new color.
+  for (const key of "nk") await page.press(key);
+  const unmoved = await page.run(stored_drawing);
+  for (const type of ["keyDown", "keyUp"]) {
+    await page.send("Input.dispatchKeyEvent", { type, key: "ArrowUp", code: "ArrowUp" });
+  }
+
+  assert.notEqual(await page.run(stored_drawing), unmoved, "the move didn't work");
+  await page.run(`document.querySelector(".color-violet").click()`);
+  const shaped = await page.run(stored_drawing);
+  assert.ok(shaped.includes("violet"), "the color didn't work");
+  await sleep(2000);
+  page = await page.kill_and_reopen();
+  await page.until(`"${sky_key}" in localStorage && ${stored_drawing} === '${shaped}'`);
 });

@@ -16,8 +16,11 @@ import ./studio { Scene, Shot, Studio }
 pub var lens = Lens { width: 1280, height: 800 }
 
 fn animate(canvas: HTMLCanvasElement) {
-  // Each frame that the camera is shown goes on the canvas, and no other.
-  claim before show(frame, _, _) { last next_shot returned shot and frame == shot.frame }
+  // Each frame that's painted goes on the canvas, and no other.
+  claim before show(frame, _, _) {
+    last next_shot returned shot and shot.frame is some(painted) and frame == painted.value
+  }
+
   claim before next_shot { pass_on.calls.size == next_shot.calls.size }
 
   pen = canvas.get_context("2d", alpha: false) else return
@@ -40,8 +43,9 @@ fn animate(canvas: HTMLCanvasElement) {
     pass_on(shot, canvas, pen)
     last_time = now
 
-    // An exposure is extra work that soon ends, so it says nothing about the device.
-    if not exposure.shutter.is_open() {
+    // An exposure is extra work that soon ends, so it says nothing about the device. Nor does a
+    // frame that wasn't painted.
+    if shot.frame is not none and not exposure.shutter.is_open() {
       sharpness.note(@lens.width * @lens.height, window.performance.now() - began)
     }
   }
@@ -73,7 +77,7 @@ fn next_shot(edit painter: Studio, wanted: Lens, draft: Hem?, elapsed: Size) -> 
   // Each frame ages the curtains by all of its time.
   claim night.sky.curtains == (old night.sky.curtains).map(curtain => curtain.after(elapsed))
 
-  // The studio paints once, and is given every curtain and the state of the shutter.
+  // The studio is asked once, and is given every curtain and the state of the shutter.
   claim studio.shoot.calls.size == 1
   claim last studio.shoot(_, scene, _, open_for) returned shot
     and scene.curtains
@@ -86,15 +90,15 @@ fn next_shot(edit painter: Studio, wanted: Lens, draft: Hem?, elapsed: Size) -> 
   studio.shoot(edit painter, scene, elapsed, exposure.shutter.open_for())
 }
 
-// Shows a shot's frame, and passes on what the camera made of it.
+// Shows any new frame, and passes on what the camera made of it.
 fn pass_on(shot: Shot, canvas: HTMLCanvasElement, pen: CanvasRenderingContext2D) {
-  claim show(frame: shot.frame) called
+  claim if shot.frame is some(frame) { show(frame: frame.value) called }
   claim if shot.photo is some(photo) { album.add(photo) called }
 
   @lens = shot.lens
   exposure.follow(shot.span_so_far)
   if shot.photo is some(photo) { album.add(photo) }
-  show(shot.frame, canvas, pen)
+  if shot.frame is some(frame) { show(frame.value, canvas, pen) }
 }
 
 fn frame_time(milliseconds: F64) -> Size { milliseconds.round().to_int_clamped(0, 1 << 50) }

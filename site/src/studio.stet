@@ -6,31 +6,51 @@ import ./rules/camera { Camera, Frame, Photo, Span, is_average }
 import ./rules/curtain { Curtain }
 
 // This stays in the Wasm's memory from frame to frame, and the page holds only a handle to it.
-pub unique type Studio { scenery: Scenery, camera: Camera }
+pub unique type Studio { scenery: Scenery, camera: Camera, latest: Painting? = none }
+  // The frame that's kept is just what painting it afresh would give.
+  claim if @latest is some(painting) {
+    painting.frame.value == picture.paint(painting.curtains, @scenery, F64(painting.time) / 1000.0)
+  }
+
+// A frame, and what it shows. It's frozen so that keeping it takes no copy.
+data Painting { curtains: List<Curtain>, time: Int, frame: Frozen<Frame> }
 
 // What to paint. `time` is in milliseconds.
 pub data Scene { curtains: List<Curtain>, lens: Lens, time: Int }
 
 // A frame to show, the lens that it was painted with, and any photo that has just been finished.
-pub data Shot { frame: Frame, lens: Lens, span_so_far: Span, photo: Photo? }
+// There's no frame if the one that's showing is still right.
+pub data Shot { frame: Frozen<Frame>?, lens: Lens, span_so_far: Span, photo: Photo? }
 
-export fn open_studio(lens: Lens) -> Studio { Studio { scenery: Scenery(lens), camera: Camera() } }
+export fn open_studio(lens: Lens) -> Studio {
+  claim result.showing() is none
 
-// Paints a frame, and shows the camera that same frame.
+  Studio { scenery: Scenery(lens), camera: Camera() }
+}
+
+// The frame that was last handed out to be shown.
+spec fn Studio.showing(self) -> Frame? {
+  if @latest is some(painting) { painting.frame.value } else { none }
+}
+
+// Paints a frame unless the last one is still right, and shows the camera whichever is now showing.
 export fn shoot(edit studio: Studio, scene: Scene, elapsed: Size, open_for: Int?) -> Shot {
   spec goes_on = old studio.camera.exposure() == open_for
   spec earlier_frames = old studio.camera.frames()
 
-  // The frame is painted from all of the scene's curtains, over scenery that doesn't depend on
-  // them. So picture.order_never_changes_the_picture applies to it.
-  claim result.frame == picture.paint(scene.curtains, studio.scenery, F64(scene.time) / 1000.0)
+  // What's showing is never stale. It's the frame of all of the scene's curtains, over scenery that
+  // doesn't depend on them. So picture.order_never_changes_the_picture applies to it.
+  claim studio.showing() == picture.paint(scene.curtains, studio.scenery, F64(scene.time) / 1000.0)
+  claim studio.showing()
+    == (if result.frame is some(frame) { some(frame.value) } else { old studio.showing() })
   claim identical(studio.scenery, old studio.scenery)
     or identical(studio.scenery, Scenery(scene.lens))
 
   // While the shutter is open, that very frame goes on the film, however soon after the last.
   claim studio.camera.exposure() == open_for
   claim if open_for is not none {
-    studio.camera.frames() == (if goes_on { earlier_frames } else { [] }) + [result.frame.pixels]
+    studio.showing() is some(frame)
+      and studio.camera.frames() == (if goes_on { earlier_frames } else { [] }) + [frame.pixels]
   }
 
   // An exposure that has ended comes back as the average of its frames.
@@ -41,11 +61,29 @@ export fn shoot(edit studio: Studio, scene: Scene, elapsed: Size, open_for: Int?
   is_mid_exposure = open_for is not none and studio.camera.exposure() == open_for
   if studio.scenery.lens != scene.lens and not is_mid_exposure {
     studio.scenery = Scenery(scene.lens)
+    studio.latest = none
   }
 
-  frame = picture.paint(scene.curtains, studio.scenery, F64(scene.time) / 1000.0)
-  photo = studio.camera.see(frame, elapsed, open_for)
-  Shot { frame, lens: studio.scenery.lens, span_so_far: studio.camera.span_so_far(), photo }
+  kept = frame_if_current(studio.latest.take(), scene)
+  frame =
+    kept else Frozen.of(picture.paint(scene.curtains, studio.scenery, F64(scene.time) / 1000.0))
+  studio.latest = Painting { curtains: scene.curtains, time: scene.time, frame }
+  photo = studio.camera.see(frame.value, elapsed, open_for)
+  Shot {
+    frame: if kept is none { frame } else { none },
+    lens: studio.scenery.lens,
+    span_so_far: studio.camera.span_so_far(),
+    photo,
+  }
+}
+
+fn frame_if_current(take latest: Painting?, scene: Scene) -> Frozen<Frame>? {
+  painting = try latest
+  if painting.time == scene.time and painting.curtains == scene.curtains {
+    painting.frame
+  } else {
+    none
+  }
 }
 
 export fn develop(edit studio: Studio) -> Photo? {

@@ -63,7 +63,15 @@ async function visit(address, profile) {
     return visit(address, profile);
   }
 
-  return { ...page, reload, kill_and_reopen };
+  // It has a window of its own, so that this tab stays in view.
+  async function open_another_tab() {
+    const other = await open_tab(browser, { newWindow: true });
+    await other.send("Page.navigate", { url: address });
+    await other.until(is_painted);
+    return other;
+  }
+
+  return { ...page, reload, kill_and_reopen, open_another_tab };
 }
 
 async function serve(folder) {
@@ -127,14 +135,16 @@ function start_chromium(profile) {
   return { send, listeners, kill };
 }
 
-async function open_tab(browser) {
-  const { targetId } = await browser.send("Target.createTarget", { url: "about:blank" });
+async function open_tab(browser, options = {}) {
+  const target = { url: "about:blank", ...options };
+  const { targetId } = await browser.send("Target.createTarget", target);
   const { sessionId } = await browser.send("Target.attachToTarget", { targetId, flatten: true });
   const send = (method, params) => browser.send(method, params, sessionId);
   const next = (event) => new Promise((resolve) => browser.listeners.set(event, resolve));
 
   async function run(expression) {
-    const reply = await send("Runtime.evaluate", { expression, returnByValue: true });
+    const request = { expression, returnByValue: true, awaitPromise: true };
+    const reply = await send("Runtime.evaluate", request);
     if (reply.exceptionDetails) throw new Error(reply.result.description);
     return reply.result.value;
   }
@@ -143,10 +153,11 @@ async function open_tab(browser) {
     while (!(await run(condition))) await sleep(50);
   }
 
+  const mouse = (type, [x, y]) =>
+    send("Input.dispatchMouseEvent", { type, x, y, button: "left", clickCount: 1 });
+
   // Presses the mouse at the first of these places, and lets go at the last.
   async function sweep(...places) {
-    const mouse = (type, [x, y]) =>
-      send("Input.dispatchMouseEvent", { type, x, y, button: "left", clickCount: 1 });
     await mouse("mousePressed", places[0]);
     for (const place of places) await mouse("mouseMoved", place);
     await mouse("mouseReleased", places.at(-1));
@@ -158,13 +169,10 @@ async function open_tab(browser) {
   const curtain_count = () =>
     run(`Number(document.querySelector("canvas").ariaLabel.match(/\\d+/))`);
 
-  await send("Page.enable");
-  await send("Emulation.setDeviceMetricsOverride", {
-    width: 800,
-    height: 600,
-    deviceScaleFactor: 1,
-    mobile: false,
-  });
+  const resize = (width, height, deviceScaleFactor = 1) =>
+    send("Emulation.setDeviceMetricsOverride", { width, height, deviceScaleFactor, mobile: false });
 
-  return { send, next, run, until, sweep, press, curtain_count };
+  await send("Page.enable");
+  await resize(800, 600);
+  return { send, next, run, until, mouse, sweep, press, resize, curtain_count };
 }

@@ -1,0 +1,84 @@
+// Puts the page on a clock that a script moves, at 10 frames a second, and counts its painting.
+
+// This runs in the page.
+function take_over_clock() {
+  const real_frame = requestAnimationFrame.bind(window);
+  const requests = new Map();
+  let now = Math.ceil(performance.now() / 100) * 100 + 1000;
+  let last_id = 1_000_000;
+  performance.now = () => now;
+  Object.defineProperty(Event.prototype, "timeStamp", { get: () => now });
+  window.requestAnimationFrame = (callback) => (requests.set(++last_id, callback), last_id);
+  window.cancelAnimationFrame = (id) => requests.delete(id);
+
+  const counts = (window.counts = { paints: 0, frames: 0 });
+  const put = CanvasRenderingContext2D.prototype.putImageData;
+  CanvasRenderingContext2D.prototype.putImageData = function (...parts) {
+    counts.paints++;
+    put.apply(this, parts);
+  };
+
+  window.pass = async (milliseconds) => {
+    // The browser still delivers moves and new sizes with its own frames.
+    await new Promise((resolve) => real_frame(() => real_frame(resolve)));
+    for (let frame = 0; frame < milliseconds / 100; frame++) {
+      now += 100;
+      const due = [...requests.values()];
+      requests.clear();
+      if (due.length === 0) continue;
+      counts.frames++;
+      for (const callback of due) callback(now);
+      await new Promise((resolve) => setTimeout(resolve));
+    }
+  };
+
+  window.read_canvas = (x, y, width, height) => {
+    const canvas = document.querySelector("canvas");
+    const pen = canvas.getContext("2d");
+    return pen.getImageData(x, y, width ?? canvas.width, height ?? canvas.height).data;
+  };
+}
+
+// Loads the page afresh, still at the night's first moment. Its sky is empty, unless it's a first
+// visit.
+export async function open_still_night(page, { is_first_visit = false } = {}) {
+  const features = [{ name: "prefers-reduced-motion", value: "reduce" }];
+  await page.send("Emulation.setEmulatedMedia", { features });
+  await page.resize(800, 600);
+  const origin = await page.run("location.origin");
+  await page.send("Storage.clearDataForOrigin", { origin, storageTypes: "all" });
+  const source = is_first_visit ? "delete localStorage.drawing" : "";
+  const { identifier } = await page.send("Page.addScriptToEvaluateOnNewDocument", { source });
+  await page.reload();
+  await page.send("Page.removeScriptToEvaluateOnNewDocument", { identifier });
+  await page.run(`(${take_over_clock})()`);
+  const pass = (milliseconds) => page.run(`pass(${milliseconds})`);
+  await pass(1000);
+
+  // How often the canvas is painted during `steps`, and how many frames the page asks for.
+  async function count(steps) {
+    await page.run("counts.paints = counts.frames = 0");
+    await steps();
+    return page.run("counts");
+  }
+
+  // A checksum of every pixel.
+  const picture = () =>
+    page.run(`crypto.subtle.digest("SHA-1", read_canvas(0, 0))
+      .then((sum) => new Uint32Array(sum).join("-"))`);
+
+  async function color_at(x, y) {
+    const [red, green, blue] = await page.run(`[...read_canvas(${x}, ${y}, 1, 1)]`);
+    return { red, green, blue };
+  }
+
+  // Whether a hem hangs here, with green just above it and much less below.
+  async function has_hem_at(x, y) {
+    const [above, below] = [await color_at(x, y - 6), await color_at(x, y + 8)];
+    return above.green > Math.max(100, above.red + 30, above.blue + 25, below.green + 40);
+  }
+
+  const has = (selector) => page.run(`document.querySelector("${selector}") !== null`);
+  const click = (selector) => page.run(`document.querySelector("${selector}").click()`);
+  return { ...page, pass, count, picture, color_at, has_hem_at, has, click };
+}

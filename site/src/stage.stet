@@ -15,6 +15,9 @@ import ./studio { Scene, Shot, Studio }
 // The lens of the frame that's showing.
 pub var lens = Lens { width: 1280, height: 800 }
 
+// Whether the passing of time does anything, to the picture or to the camera.
+live needs_frames = not night.is_still or not night.sky.is_calm() or exposure.is_under_way
+
 fn animate(canvas: HTMLCanvasElement) {
   // Each frame that's painted goes on the canvas, and no other.
   claim before show(frame, _, _) {
@@ -30,6 +33,7 @@ fn animate(canvas: HTMLCanvasElement) {
   night.begin(@lens.half_width())
 
   var last_time = frame_time(await Window.next_frame())
+  var woke_at = last_time
   loop {
     now = await wait_for_frame() else {
       if not Window.is_visible() { end_exposure(edit painter) }
@@ -38,8 +42,13 @@ fn animate(canvas: HTMLCanvasElement) {
 
     // A browser with a coarse clock may offer the same moment twice, and that's only one frame.
     if now <= last_time { continue }
+
+    // The first frame after a rest may be dated before its end. It can show a change promptly, but
+    // it's too early for an exposure. None of the rest's time counts.
+    if now <= woke_at and exposure.shutter.is_open() { continue }
+    elapsed = now - woke_at.clamp(last_time, now)
     began = window.performance.now()
-    shot = next_shot(edit painter, lens_for(canvas, sharpness), hand.draft, now - last_time)
+    shot = next_shot(edit painter, lens_for(canvas, sharpness), hand.draft, elapsed)
     pass_on(shot, canvas, pen)
     last_time = now
 
@@ -48,7 +57,29 @@ fn animate(canvas: HTMLCanvasElement) {
     if shot.frame is not none and not exposure.shutter.is_open() {
       sharpness.note(@lens.width * @lens.height, window.performance.now() - began)
     }
+
+    if shot.frame is none and not @needs_frames {
+      await rest(canvas, sharpness)
+      woke_at = frame_time(window.performance.now())
+    }
   }
+}
+
+// Waits until the picture may have changed, or time has begun to matter again.
+fn rest(canvas: HTMLCanvasElement, sharpness: Sharpness) {
+  curtains = curtains_in_view(hand.draft)
+  density = window.match_media("(resolution: {window.device_pixel_ratio}dppx)")
+  await race(
+    () => {
+      await until @needs_frames or curtains_in_view(hand.draft) != curtains
+    },
+    () => await Window.wait_for(["resize"]),
+    () => { _ = await density.next_change() },
+    // A browser may send neither event, as Chromium doesn't when it imitates another density.
+    () => {
+      while lens_for(canvas, sharpness) == @lens { await sleep(250ms) }
+    },
+  )
 }
 
 // The time of the next frame, or none if the tab is hidden or shown first.

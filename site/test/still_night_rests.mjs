@@ -7,7 +7,11 @@ import { open_still_night } from "./helpers/stepped_clock.mjs";
 
 async function expect_rest(page) {
   await page.pass(1000);
-  assert.equal((await page.count(() => page.pass(10_000))).paints, 0);
+  const { paints, frames } = await page.count(() => page.pass(10_000));
+  assert.equal(paints, 0);
+
+  // Stet asks for an empty frame after any code runs, and the page checks its size 4 times a second.
+  assert.ok(frames <= 40, `the page went on asking for frames, ${frames} times`);
 }
 
 const draw_a = (page) => page.sweep([150, 300], [650, 300]);
@@ -21,6 +25,9 @@ async function open_resting_on_a(browser) {
 
 // Gives the picture that's showing after this long.
 const picture_after = (page, milliseconds) => page.pass(milliseconds).then(page.picture);
+
+const canvas_size = (page) =>
+  page.run(`(({ width, height }) => [width, height])(document.querySelector("canvas"))`);
 
 const tests = {
   async "a line is hung, and the page rests"(browser) {
@@ -111,21 +118,28 @@ const tests = {
     await expect_rest(page);
   },
 
-  async "a wider window, and then a denser screen, is filled unstretched"(browser) {
+  async "a wider window is filled unstretched in the next frame"(browser) {
     const page = await open_resting_on_a(browser);
-    const size = () => page.run(`(c => [c.width, c.height])(document.querySelector("canvas"))`);
     await page.resize(1000, 600);
     await page.pass(100);
-    assert.deepEqual(await size(), [1000, 600]);
+    assert.deepEqual(await canvas_size(page), [1000, 600]);
     for (const x of [230, 310, 500, 690, 770]) {
       assert.equal(await page.has_hem_at(x, 300), 250 < x && x < 750);
     }
 
     await expect_rest(page);
-    for (const density of [1.25, 1.1, 1]) {
-      await page.resize(1000, 600, density);
-      await page.pass(100);
-      assert.deepEqual(await size(), [1000 * density, 600 * density].map(Math.round));
+  },
+
+  async "a new density shows in the next frame, or soon if it isn't announced"(browser) {
+    const page = await open_resting_on_a(browser);
+    for (const [density, is_announced] of [[1.1, true], [1.25, true], [1, false]]) {
+      await page.resize(800, 600, density);
+
+      // This has Chromium try its media queries again, as it does on a real change of screens.
+      const media = density === 1.1 ? "screen" : "";
+      if (is_announced) await page.send("Emulation.setEmulatedMedia", { media });
+      await page.pass(is_announced ? 100 : 400);
+      assert.deepEqual(await canvas_size(page), [800 * density, 600 * density].map(Math.round));
       await expect_rest(page);
     }
   },
@@ -135,8 +149,10 @@ const tests = {
     await page.resize(800, 600, 2);
     await expect_rest(page);
     const before = await page.picture();
+
+    // Each of these wakes the page, to find that there's nothing to paint.
     for (let i = 0; i < 50; i++) {
-      await page.resize(800, 600, 3 + (i % 2));
+      await page.run(`dispatchEvent(new Event("resize"))`);
       await page.pass(100);
     }
 

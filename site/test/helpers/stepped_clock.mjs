@@ -3,13 +3,16 @@
 // This runs in the page.
 function take_over_clock() {
   const real_frame = requestAnimationFrame.bind(window);
-  const requests = new Map();
+  const clear_real_timer = clearTimeout.bind(window);
+  const [requests, timers] = [new Map(), new Map()];
   let now = Math.ceil(performance.now() / 100) * 100 + 1000;
   let last_id = 1_000_000;
   performance.now = () => now;
   Object.defineProperty(Event.prototype, "timeStamp", { get: () => now });
   window.requestAnimationFrame = (callback) => (requests.set(++last_id, callback), last_id);
   window.cancelAnimationFrame = (id) => requests.delete(id);
+  window.setTimeout = (run, delay = 0) => (timers.set(++last_id, { run, at: now + delay }), last_id);
+  window.clearTimeout = (id) => timers.delete(id) || clear_real_timer(id);
 
   const counts = (window.counts = { paints: 0, frames: 0 });
   const put = CanvasRenderingContext2D.prototype.putImageData;
@@ -18,6 +21,7 @@ function take_over_clock() {
     put.apply(this, parts);
   };
 
+  const next_turn = () => scheduler.postTask(() => {});
   window.pass = async (milliseconds) => {
     // The browser still delivers moves and new sizes with its own frames.
     await new Promise((resolve) => real_frame(() => real_frame(resolve)));
@@ -25,10 +29,11 @@ function take_over_clock() {
       now += 100;
       const due = [...requests.values()];
       requests.clear();
-      if (due.length === 0) continue;
-      counts.frames++;
+      if (due.length > 0) counts.frames++;
       for (const callback of due) callback(now);
-      await new Promise((resolve) => setTimeout(resolve));
+      await next_turn();
+      for (const [id, timer] of [...timers]) if (timer.at <= now && timers.delete(id)) timer.run();
+      await next_turn();
     }
   };
 

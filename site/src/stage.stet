@@ -15,8 +15,12 @@ import ./studio { Scene, Shot, Studio }
 // The lens of the frame that's showing.
 pub var lens = Lens { width: 1280, height: 800 }
 
-// Whether the passing of time does anything, to the picture or to the camera.
-live needs_frames = not night.is_still or not night.sky.is_calm() or exposure.is_under_way
+// A browser may wipe a canvas, as when its GPU restarts or it's short of memory.
+var is_wiped = false
+
+// Whether the next frame has work to do, even if nothing more is changed.
+live needs_frames =
+  not night.is_still or not night.sky.is_calm() or exposure.is_under_way or @is_wiped
 
 fn animate(canvas: HTMLCanvasElement) {
   // Each frame that's painted goes on the canvas, and no other.
@@ -27,6 +31,7 @@ fn animate(canvas: HTMLCanvasElement) {
   claim before next_shot { pass_on.calls.size == next_shot.calls.size }
 
   pen = canvas.get_context("2d", alpha: false) else return
+  canvas.on_contextrestored(_ => @is_wiped = true)
   var sharpness = Sharpness()
   @lens = lens_for(canvas, sharpness)
   var painter = studio.open_studio(@lens)
@@ -47,6 +52,7 @@ fn animate(canvas: HTMLCanvasElement) {
     // it's too early for an exposure. None of the rest's time counts.
     if now <= woke_at and exposure.shutter.is_open() { continue }
     elapsed = now - woke_at.clamp(last_time, now)
+    if replace(edit @is_wiped, false) { studio.forget_frame(edit painter) }
     began = window.performance.now()
     shot = next_shot(edit painter, lens_for(canvas, sharpness), hand.draft, elapsed)
     pass_on(shot, canvas, pen)
@@ -65,7 +71,7 @@ fn animate(canvas: HTMLCanvasElement) {
   }
 }
 
-// Waits until the picture may have changed, or time has begun to matter again.
+// Waits until a frame may have something to do.
 fn rest(canvas: HTMLCanvasElement, sharpness: Sharpness) {
   curtains = curtains_in_view(hand.draft)
   density = window.match_media("(resolution: {window.device_pixel_ratio}dppx)")

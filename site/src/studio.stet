@@ -86,6 +86,13 @@ fn frame_if_current(take latest: Painting?, scene: Scene) -> Frozen<Frame>? {
   }
 }
 
+// Hears that the last frame is no longer showing, so the next shot has to bring one.
+export fn forget_frame(edit studio: Studio) {
+  claim studio.showing() is none and identical(studio.camera, old studio.camera)
+
+  studio.latest = none
+}
+
 export fn develop(edit studio: Studio) -> Photo? {
   claim studio.camera.exposure() is none
   claim (result is none) == (old studio.camera.exposure() is none)

@@ -159,6 +159,16 @@ const tests = {
     assert.equal(await page.picture(), before);
   },
 
+  async "a canvas that the browser has wiped is painted again in the next frame"(browser) {
+    const page = await open_resting_on_a(browser);
+    const before = await page.picture();
+    await page.run(`document.querySelector("canvas").getContext("2d").reset()`);
+    assert.notEqual(await page.picture(), before);
+    await page.run(`document.querySelector("canvas").dispatchEvent(new Event("contextrestored"))`);
+    assert.equal(await picture_after(page, 100), before);
+    await expect_rest(page);
+  },
+
   async "a night that's set going carries on from where it was stilled"(browser) {
     const pictures = [];
     for (const pause of [0, 2000, 60_000]) {

@@ -114,11 +114,13 @@ fn next_shot(edit painter: Studio, wanted: Lens, draft: Hem?, elapsed: Size) -> 
   // Each frame ages the curtains by all of its time.
   claim night.sky.curtains == (old night.sky.curtains).map(curtain => curtain.after(elapsed))
 
-  // The studio is asked once, and is given every curtain and the state of the shutter.
+  // The studio is asked once, and is given every curtain, the moment, the size and the shutter.
   claim studio.shoot.calls.size == 1
   claim last studio.shoot(_, scene, _, open_for) returned shot
     and scene.curtains
       == night.sky.curtains + (if draft is some(hem) { [Curtain(hem)] } else { [] })
+    and scene.time == night.time
+    and scene.lens == wanted
     and open_for == exposure.shutter.open_for()
     and result == shot
 

@@ -45,6 +45,18 @@ export fn shoot(edit studio: Studio, scene: Scene, elapsed: Size, open_for: Int?
     == (if result.frame is some(frame) { some(frame.value) } else { old studio.showing() })
   claim identical(studio.scenery, old studio.scenery)
     or identical(studio.scenery, Scenery(scene.lens))
+  claim studio.scenery.lens == scene.lens or (goes_on and open_for is not none)
+
+  // The same curtains, at the same moment and size, cost no painting.
+  claim (result.frame is none)
+    == (old studio.latest is some(painting)
+      and painting.curtains == scene.curtains
+      and painting.time == scene.time
+      and studio.scenery.lens == old studio.scenery.lens)
+  claim studio.latest is some(painting)
+    and painting.curtains == scene.curtains
+    and painting.time == scene.time
+  claim picture.paint.calls.size == (if result.frame is none { 0 } else { 1 })
 
   // While the shutter is open, that very frame goes on the film, however soon after the last.
   claim studio.camera.exposure() == open_for

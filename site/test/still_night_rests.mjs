@@ -10,7 +10,7 @@ async function expect_rest(page) {
   const { paints, frames } = await page.count(() => page.pass(10_000));
   assert.equal(paints, 0);
 
-  // Stet asks for an empty frame after any code runs, and the page checks its size 4 times a second.
+  // The page checks its size four times a second, and Stet asks for an empty frame after each.
   assert.ok(frames <= 40, `the page went on asking for frames, ${frames} times`);
 }
 

@@ -11,8 +11,11 @@ function take_over_clock() {
   Object.defineProperty(Event.prototype, "timeStamp", { get: () => now });
   window.requestAnimationFrame = (callback) => (requests.set(++last_id, callback), last_id);
   window.cancelAnimationFrame = (id) => requests.delete(id);
-  window.setTimeout = (run, delay = 0) => (timers.set(++last_id, { run, at: now + delay }), last_id);
   window.clearTimeout = (id) => timers.delete(id) || clear_real_timer(id);
+  window.setTimeout = (run, delay = 0) => {
+    timers.set(++last_id, { run, at: now + delay });
+    return last_id;
+  };
 
   const counts = (window.counts = { paints: 0, frames: 0 });
   const put = CanvasRenderingContext2D.prototype.putImageData;

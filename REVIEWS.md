@@ -71,3 +71,64 @@ README.md now says that these parts are only tested.
 - A move swaps right for up.
 - Setting the height resets the brightness and the color.
 - Undo, or another tab's move, takes a moved curtain's gusts away.
+
+## 2027-01-09, at 963814a
+
+A second look at the same code, where the first didn't go: the album, the browser's storage, and how
+the page is served. I drove the released page in headless Chromium on a real clock, and found two
+more bugs. Both lose work, and both need an uncommon moment. The two above are still open.
+
+### Bugs, worst first
+
+**3. "Delete this photo?" can show one photo and delete another, for good.**
+
+- Input: on a slow device (`Emulation.setCPUThrottlingRate` at 4), at 1280 by 800, hold `S` for five
+  seconds, and wait for that photo. Hold `S` for half a second, press `A` at once, and press Delete
+  within a second, as if to throw that one away. Wait three seconds, and answer Delete.
+- Right answer: the photo that goes is the one that's showing when the question is answered. The
+  question names no photo, so "this photo" can only mean that one, and there's no Undo for it.
+- What it did: the album opened on the five-second photo, since the new one wasn't ready. Under the
+  question, its picture, its caption and the strip's mark all changed to the new one, "0.5 s · 11
+  frames". Delete then kept that, and destroyed "5.0 s · 67 frames". It did so in three tries of
+  three, one of them throttled by 6.
+- It needs no slow device. The same happened when a second window took a photo while the question
+  was up, and when a locked shutter closed itself after five minutes.
+
+**4. Once the album has filled the browser's room, a killed browser loses the sky's latest changes.**
+
+- Input: before the page opens, give the site 5 MB (`Storage.overrideQuotaForOrigin`), as on a device
+  that's nearly full. At 800 by 600, take photos until one is refused, which was the 12th. Press `N`
+  20 times and then `C`, and draw three curtains. Wait ten seconds, kill the browser, and reopen it.
+- Right answer: the three curtains. README.md says that a change that's two seconds old outlasts a
+  kill, and that when room is short "the furthest steps go first, and the sky is never refused for
+  their sake". They're 615 points in all, and the refused photo had left 128 KB free.
+- What it did: it opened on one of the earlier surprises, with nothing to redo. The page had warned
+  of the photo, but never of the sky. It was the same after a wait of three seconds, and with 20 MB.
+- It needs no surprises. With 1.5 MB, I drew one curtain on the opening sky, filled the album and
+  drew eight more. Of the 11, six came back, in two tries of two. With room to spare, all 11 did.
+- Nothing was lost by a reload, by closing the browser properly, or by a kill after 75 seconds.
+
+### For the owner to decide
+
+- **With two windows, a photo's card can open the album on another photo.** "See it in the album"
+  shows the newest of either window's, and Save and Delete then act on that.
+- **Chromium itself crashed when two windows kept taking photos at the same moment,** after 166 to
+  400 photos. I saw that in three runs of seven, and two more hung. In the one that I reopened, only
+  the last two photos were missing. One window took 600 without it, alone or beside an idle one. It
+  takes a script, and may be the browser's own fault, so I don't count it.
+
+### Tried, with no fault
+
+- The page in a subfolder, and over plain HTTP. With site data blocked it works, says that nothing
+  is kept, and asks before a reload. It carries on storing after site data is cleared under it.
+- Two windows opened together after a kill, Undo by turns in both and then a kill, two kills in a
+  row, and a kill after closing a tab just as it had drawn.
+- An album of 301 photos, which loads in a second and opens in about another. Saving during an
+  exposure and after a reload, cancelling a deletion, and deleting down to none.
+- A real five-minute exposure, of 17,812 frames. A running night with its clock put on by 7, 30 and
+  90 days.
+- Keys after the focused button is greyed out, and with a slider focused. A slider let go outside
+  the window, the other mouse button in mid-stroke, and a double click or a broad finger on the
+  shutter.
+- The panel, the timer and a photo's card together at six sizes, two of them a phone on its side.
+- Upright, circular, retraced and tiny strokes, and one wholly in the lake.

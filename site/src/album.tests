@@ -1,6 +1,6 @@
 import test_tabs { BrowserTab, becomes_true, css, open_tab, wait }
 import ./png_reader { read_png }
-import ./watcher { draw_level, expose, is_green, open_night, snapshot }
+import ./watcher { draw_level, expose, is_green, open_night, open_still_night, snapshot }
 
 with test_tabs
 
@@ -144,5 +144,30 @@ test "the arrow keys page through the album, from the newest photo" {
   ] {
     tab.press_in(css(".zoomable-frame"), key)
     expect shown_caption(tab) == [caption]
+  }
+}
+
+test "a photo from another window doesn't take the place of the one that's being deleted" {
+  set_time_limit(120s)
+  (first, second) = (open_still_night(), open_still_night())
+  expose(first, 5s)
+  first.click("Album")
+  first.click("Delete photo")
+  expose(second, 1s)
+  expect first.count(css(".strip button")) == 2 and shown_caption(first) == ["5.0 s · 50 frames"]
+
+  second.click("Album")
+  second.click("5.0 s · 50 frames")
+  second.click("Delete photo")
+  second.click(css(".confirm button", text: "Delete"))
+  wait(100ms)
+
+  // The question has nothing left to ask about.
+  expect first.count(css(".confirm")) == 0
+  for tab in [first, second] {
+    expect tab.count(css(".strip button")) == 1 and shown_caption(tab) == ["1.0 s · 10 frames"]
+    tab.reload()
+    wait(300ms)
+    expect tab.texts("Album") == ["1"]
   }
 }

@@ -166,6 +166,15 @@ async function open_tab(browser, options = {}) {
   const press = (key, modifiers = 0) =>
     send("Input.dispatchKeyEvent", { type: "keyDown", key, modifiers });
 
+  async function hold_shutter(milliseconds) {
+    const key = { key: "s", code: "KeyS" };
+    await send("Input.dispatchKeyEvent", { type: "keyDown", ...key });
+    await sleep(milliseconds);
+    await send("Input.dispatchKeyEvent", { type: "keyUp", ...key });
+  }
+
+  const slow_by = (rate) => send("Emulation.setCPUThrottlingRate", { rate });
+
   const curtain_count = () =>
     run(`Number(document.querySelector("canvas").ariaLabel.match(/\\d+/))`);
 
@@ -174,5 +183,5 @@ async function open_tab(browser, options = {}) {
 
   await send("Page.enable");
   await resize(800, 600);
-  return { send, next, run, until, mouse, sweep, press, resize, curtain_count };
+  return { send, next, run, until, mouse, sweep, press, hold_shutter, slow_by, resize, curtain_count };
 }

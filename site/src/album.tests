@@ -1,3 +1,4 @@
+import random
 import test_tabs { BrowserTab, becomes_true, css, open_tab, wait }
 import ./png_reader { read_png }
 import ./watcher { draw_level, expose, is_green, open_night, open_still_night, snapshot }
@@ -169,5 +170,73 @@ test "a photo from another window doesn't take the place of the one that's being
     tab.reload()
     wait(300ms)
     expect tab.texts("Album") == ["1"]
+  }
+}
+
+// What can happen to an album. `arrive` and `vanish` are another window's doing.
+type Event = arrive | vanish | pick | reopen | press_a | ask | cancel | accept
+
+// In these tests a photo is known by its count of frames, and more is newer.
+fn key_of(photo: Int) -> Text { "photo/{1_800_000_000_000 + photo}-{photo}-1000" }
+
+fn caption_of(photo: Int) -> Text { "1.0 s · {photo} frames" }
+
+test "an open album stays on its photo, and Delete removes no other, whatever happens meanwhile" {
+  set_time_limit(240s)
+  var rng = random.new(each(1, 2, 3))
+  tab = open_still_night()
+  tab.resize(400, 500)
+  tab.click("Album")
+  var photos = List<Int>(), next = 2, shown: Int? = none, is_asking = false
+  events = Event.all[..] + [Event.arrive, :ask]
+  for _ in 0..80 {
+    event = events[rng.below(events.size)]
+    some_photo = photos.get(rng.below(max(photos.size, 1)))
+    var gone: Int? = none
+    match (event, some_photo, is_asking) {
+      (:arrive, _, _) => {
+        tab.store_file(key_of(next), "a picture".bytes)
+        photos.push(next)
+        next += 1
+      }
+      (:vanish, some(photo), _) => {
+        tab.store_file(key_of(photo), none)
+        gone = photo
+      }
+      (:pick, some(photo), false) => {
+        tab.click(caption_of(photo))
+        shown = photo
+      }
+      (:reopen, _, false) => {
+        for button in ["Close", "Album"] { tab.click(button) }
+        shown = photos.last()
+      }
+      (:press_a, _, _) => tab.press("a")
+      (:ask, some(_), false) => {
+        tab.click("Delete photo")
+        is_asking = true
+      }
+      (:cancel, _, true) => {
+        tab.click("Cancel")
+        is_asking = false
+      }
+      (:accept, _, true) => {
+        tab.click(css(".confirm button", text: "Delete"))
+        gone = shown
+      }
+      else => continue
+    }
+
+    photos.retain(photo => photo != gone)
+    if shown is none or shown == gone { (shown, is_asking) = (photos.last(), false) }
+    wait(100ms)
+    expected: List<Text> = if shown is some(photo) { [caption_of(photo)] } else { [] }
+    expect shown_caption(tab) == expected
+    expect tab.is_visible("Delete this photo?") == is_asking
+    expect tab.count(css(".strip button")) == photos.size
+  }
+
+  for photo in 2..next {
+    expect (tab.stored_file(key_of(photo)) is not none) == photos.has(photo)
   }
 }

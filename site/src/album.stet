@@ -33,6 +33,14 @@ live other_tabs = storage.watch(folder, on.outside_change: reload())
 
 task load_at_start { await load() }
 
+// With no choice, or one that's gone, the newest print shows. That's then the choice, so that a
+// newer one can't take its place.
+task stay_on_print {
+  run while @chosen != @showing?.id
+
+  @chosen = @showing?.id
+}
+
 action reload() {
   restart if running
 
@@ -81,10 +89,7 @@ pub action add(photo: Photo) {
 pub action delete(print: Print) {
   skip if running
 
-  if not await dialog.confirm("Delete this photo?", accept: "Delete", is_destructive: true) {
-    return
-  }
-
+  if not await confirm_deleting(print) { return }
   if @loose.any(other => other.id == print.id) {
     @loose = without(@loose, print)
   } else if await Storage.set_file(print.id, none) {
@@ -92,6 +97,17 @@ pub action delete(print: Print) {
   } else {
     toasts.show("That photo couldn’t be deleted.", kind: :error)
   }
+}
+
+// The question names no photo, so it's taken away if this one stops showing beneath it.
+fn confirm_deleting(print: Print) -> Bool {
+  await race(
+    () => await dialog.confirm("Delete this photo?", accept: "Delete", is_destructive: true),
+    () => {
+      await until @showing?.id != print.id
+      false
+    },
+  )
 }
 
 fn without(prints: [Print], unwanted: Print) -> List<Print> {

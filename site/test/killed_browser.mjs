@@ -4,8 +4,7 @@
 import assert from "node:assert/strict";
 import { setTimeout as sleep } from "node:timers/promises";
 import { ctrl, shift, sky_key, stored_drawing, with_page } from "./helpers/chromium.mjs";
-
-const draw = (page, y) => page.sweep([150, y], [650, y]);
+import { draw } from "./helpers/keeping.mjs";
 
 // Every way to change the sky, each with the number of curtains that it leaves. The last two
 // need the steps to have come back too.

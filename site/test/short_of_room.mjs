@@ -3,6 +3,7 @@
 // their sake. A page test can only refuse every write, so this fills the real storage.
 import assert from "node:assert/strict";
 import { ctrl, shift, sky_key, stored_drawing, with_page } from "./helpers/chromium.mjs";
+import { walk } from "./helpers/keeping.mjs";
 
 // Fills the storage, all but this many characters.
 const leave_room = (page, room) =>
@@ -15,17 +16,6 @@ const leave_room = (page, room) =>
   }`);
 
 const stored_designs = async (page) => JSON.parse(await page.run(stored_drawing)).designs;
-
-// The drawings that pressing a key brings, until one more press changes nothing.
-async function walk(page, ...key) {
-  const drawings = [await page.run(stored_drawing)];
-  for (;;) {
-    await page.press(...key);
-    const drawing = await page.run(stored_drawing);
-    if (drawing === drawings.at(-1)) return drawings.slice(1);
-    drawings.push(drawing);
-  }
-}
 
 async function draw_and_expect_stored(page, y) {
   const before = await stored_designs(page);

@@ -28,7 +28,8 @@ const content_types = {
 };
 
 // Runs `steps` with the page open on an empty sky, in a window of 800 by 600, and then exits.
-export async function with_page(steps) {
+// `room` is how many bytes the browser allows the site.
+export async function with_page(steps, { room } = {}) {
   setTimeout(() => {
     console.error("The script ran out of time.");
     process.exit(1);
@@ -38,13 +39,15 @@ export async function with_page(steps) {
   const profile = fs.mkdtempSync(path.join(os.tmpdir(), "aurora-"));
   process.on("SIGTERM", () => process.exit(1)).on("SIGINT", () => process.exit(1));
   process.on("exit", () => fs.rmSync(profile, { recursive: true, force: true, maxRetries: 10 }));
-  await steps(await visit(address, profile));
+  await steps(await visit(address, profile, { room }));
   process.exit(0);
 }
 
-async function visit(address, profile) {
+async function visit(address, profile, { room }) {
   const browser = start_chromium(profile);
   const page = await open_tab(browser);
+  const { origin } = new URL(address);
+  await page.send("Storage.overrideQuotaForOrigin", { origin, quotaSize: room });
   await page.send("Page.addScriptToEvaluateOnNewDocument", {
     source: `localStorage.drawing ??= '{"hems":[]}'`,
   });
@@ -60,7 +63,7 @@ async function visit(address, profile) {
   // Gives the page as it opens in a new browser, with only what this one had put on the disk.
   async function kill_and_reopen() {
     await browser.kill();
-    return visit(address, profile);
+    return visit(address, profile, { room });
   }
 
   // It has a window of its own, so that this tab stays in view.

@@ -4,6 +4,11 @@ import { stored_drawing } from "./chromium.mjs";
 
 export const draw = (page, y) => page.sweep([150, y], [650, y]);
 
+// Gives a function that picks an item, the same ones in every run.
+export function picker(seed) {
+  return (items) => items[(seed = (seed * 48271) % 2147483647) % items.length];
+}
+
 export const photo_count = (page) =>
   page.run(`Number(document.querySelector("[aria-label=Album]").textContent)`);
 

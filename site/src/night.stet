@@ -1,7 +1,9 @@
 // The sky that the page shows, and the ways in which it changes.
 import storage
 import widgets/toasts
+import ./backup
 import ./rules/design { Design, Id }
+import ./rules/edition { Edition }
 import ./rules/forms { Form }
 import ./rules/gust { Flick }
 import ./rules/hem { Hem, Point, Spot }
@@ -12,20 +14,29 @@ import ./rules/sky { Sky }
 import ./shaping
 
 const opening_seed = 9
+const saved_key = "history"
 
-// This area outlasts a killed browser. What that took comes back just after the page opens, as an
-// outside change, so nothing is saved until the watcher changes the sky.
+// A killed browser may lose what's here, and the backup then brings it back. So nothing is saved
+// until the watcher changes the sky.
 live saved = storage.slot(
-  "curtains",
-  History {},
-  from_text: history_text.read,
-  to_text: history_text.write,
-  area: :unsent,
+  saved_key,
+  Edition {},
+  from_text: edition.read,
+  to_text: edition.write,
   on.outside_change: take_up_saved(),
 )
 
-// Where earlier versions of the page kept the sky, the later one first. They stand in until there's
+// Where earlier versions of the page kept the sky, the latest first. They stand in until there's
 // one in `saved`, which is apart from them so that a tab with such a version can't strip it.
+live inherited_curtains = storage.slot(
+  "curtains",
+  "",
+  from_text: read_as_is,
+  to_text: write_as_is,
+  area: :unsent,
+  on.outside_change: if @saved.found is none { take_up_saved() },
+)
+
 live inherited_history = storage.slot(
   "sky",
   "",
@@ -45,7 +56,8 @@ live inherited_drawing = storage.slot(
 pub var sky = Sky {}
 
 // The sky's drawing, with its steps. `saved` has fewer steps if the browser is short of room.
-var history = History {}
+pub var edition = Edition {}
+live drawing = @edition.history.drawing
 
 // The form of the last sky that the page drew by itself.
 var form = Form.river
@@ -57,14 +69,22 @@ pub var is_still = Window.matches_media("(prefers-reduced-motion: reduce)")
 
 pub live count = @sky.curtains.size
 pub live is_stored = not @saved.has_failed
-pub live can_undo = @history.can_undo()
-pub live can_redo = @history.can_redo()
+pub live can_undo = @edition.history.can_undo()
+pub live can_redo = @edition.history.can_redo()
 
 // A first visit opens on an aurora that's already up. `half_width` is the view's, in sky units.
 pub fn begin(half_width: F64) {
-  if stored_history() is some(stored) { return take_up(stored) }
-  take_up(history_from(forms.compose(@form, opening_seed, half_width)))
+  if stored_edition() is some(stored) { return take_up(stored) }
+  take_up(Edition { history: history_from(forms.compose(@form, opening_seed, half_width)) })
   welcome_breeze()
+}
+
+// Hears what the backup holds, which is later than `saved` if the browser was killed.
+pub fn recover(backed_up: Edition) {
+  catch_up()
+  if backed_up.number <= (@saved.found?.number else 0) { return }
+  take_up(backed_up)
+  save()
 }
 
 // An old history may run to megabytes, so it's left as text unless it's needed.
@@ -72,8 +92,13 @@ fn read_as_is(text: Str) -> Text? { text }
 
 fn write_as_is(text: Text) -> Text { text }
 
-fn stored_history() -> History? {
+fn stored_edition() -> Edition? {
   if @saved.found is some(found) { return found }
+  Edition { history: try inherited() }
+}
+
+fn inherited() -> History? {
+  if history_text.read(@inherited_curtains.value) is some(found) { return found }
   if old_sky.read(@inherited_history.value) is some(found) { return found }
   history_from((try @inherited_drawing.found).hems)
 }
@@ -82,11 +107,11 @@ fn history_from(hems: [Hem]) -> History {
   History { drawing: Composition { designs: Composition {}.newcomers(hems) } }
 }
 
-fn take_up_saved() { take_up(stored_history() else History {}) }
+fn take_up_saved() { take_up(stored_edition() else Edition {}) }
 
-fn take_up(history: History) {
-  is_redrawn = history.drawing != @history.drawing
-  @history = history
+fn take_up(stored: Edition) {
+  is_redrawn = stored.history.drawing != @drawing
+  @edition = stored
   if is_redrawn { show() }
 }
 
@@ -95,50 +120,72 @@ fn take_up(history: History) {
 pub fn catch_up() {
   shaping.end_key_press()
   @saved.read_again()
-  if @saved.found is none { @inherited_history.read_again() }
+  if @saved.found is none { read_inherited_again() }
+}
+
+fn read_inherited_again() {
+  @inherited_curtains.read_again()
+  @inherited_history.read_again()
 }
 
 fn show() {
-  @sky.hang(@history.drawing.designs)
+  @sky.hang(@drawing.designs)
   shaping.follow_sky()
 }
 
 fn show_and_save() {
   show()
-  if not save(@history) { save_what_fits() }
+  @edition.number = @edition.next_number(Clock.now().ms())
+  save()
+  backup.follow(@edition.number)
+}
+
+fn save() {
+  if not put(@edition) { save_what_fits() }
 }
 
 // Saves the sky with as many of its nearest steps as there's room for, which may be none.
 fn save_what_fits() {
   // The slot keeps a copy here of steps that it couldn't read, and those mustn't crowd out the sky.
-  _ = Storage.set(:unsent, "curtains.replaced", none)
+  _ = Storage.set(:local, "{saved_key}.replaced", none)
   drop_inherited_steps()
 
-  var fitting = 0, too_many = @history.reach() + 1
+  var fitting = 0, too_many = @edition.history.reach() + 1
   while too_many - fitting > 1 {
     reach = (fitting + too_many) / 2
-    if save(@history.within(reach)) { fitting = reach } else { too_many = reach }
+    if put(@edition.within(reach)) { fitting = reach } else { too_many = reach }
   }
 
-  _ = save(@history.within(fitting))
+  _ = put(@edition.within(fitting))
 }
 
 // An earlier version's steps were taken over with its sky, so they needn't take up room twice.
-fn drop_inherited_steps() {
-  _ = Storage.set(:unsent, "sky.replaced", none)
-  @inherited_history.read_again()
-  (drawing, steps) = @inherited_history.value.cut('\n')
-  if steps is not none { @inherited_history.set("{drawing}") }
+pub fn drop_inherited_steps() {
+  for key in ["curtains", "sky"] { _ = Storage.set(:unsent, "{key}.replaced", none) }
+  read_inherited_again()
+  if without_steps(@inherited_curtains.value) is some(text) { @inherited_curtains.set(text) }
+  if without_steps(@inherited_history.value) is some(text) { @inherited_history.set(text) }
 }
 
-fn save(history: History) -> Bool {
-  @saved.set(history)
+// This is none if the text has no steps.
+fn without_steps(text: Str) -> Text? {
+  (first, steps) = text.cut('\n')
+  steps.map(_ => "{first}")
+}
+
+// The edition's text as it has been saved, which is quicker than writing it again.
+pub fn saved_text() -> Text? {
+  if @is_stored { Storage.get(:local, saved_key) } else { none }
+}
+
+fn put(latest: Edition) -> Bool {
+  @saved.set(latest)
   not @saved.has_failed
 }
 
 // Makes a change that can be undone.
 fn redraw(designs: [Design]) {
-  if @history.change(Composition { designs }) { show_and_save() }
+  if @edition.history.change(Composition { designs }) { show_and_save() }
 }
 
 // Whether there's room for another curtain. If there isn't, this says so.
@@ -150,9 +197,7 @@ pub fn check_for_room() -> Bool {
 
 pub fn hang(hem: Hem) {
   catch_up()
-  if check_for_room() {
-    redraw(@history.drawing.designs + @history.drawing.newcomers([hem]))
-  }
+  if check_for_room() { redraw(@drawing.designs + @drawing.newcomers([hem])) }
 }
 
 pub fn take_down(near: Spot) {
@@ -166,7 +211,7 @@ pub fn erase(id: Id) {
 }
 
 fn remove(position: Size) {
-  var designs = copy @history.drawing.designs
+  var designs = copy @drawing.designs
   _ = designs.remove(position)
   redraw(designs)
 }
@@ -179,7 +224,7 @@ pub fn keep_trial() {
   redraw(@sky.designs())
 }
 
-pub fn drop_trial() { @sky.hang(@history.drawing.designs) }
+pub fn drop_trial() { @sky.hang(@drawing.designs) }
 
 pub fn clear() {
   catch_up()
@@ -189,18 +234,18 @@ pub fn clear() {
 pub fn surprise(half_width: F64) {
   catch_up()
   @form = Form.all[(Int(@form) + 1) % Form.all.size]
-  redraw(@history.drawing.newcomers(forms.compose(@form, Random.below(1_000_000), half_width)))
+  redraw(@drawing.newcomers(forms.compose(@form, Random.below(1_000_000), half_width)))
   welcome_breeze()
 }
 
 pub fn step_back() {
   catch_up()
-  if @history.undo() { show_and_save() }
+  if @edition.history.undo() { show_and_save() }
 }
 
 pub fn step_forward() {
   catch_up()
-  if @history.redo() { show_and_save() }
+  if @edition.history.redo() { show_and_save() }
 }
 
 pub fn blow(flick: Flick) {

@@ -1,5 +1,5 @@
 import test_tabs { BrowserTab, TabStorageArea, css, wait }
-import ./rules/samples { old_hem, old_history }
+import ./rules/samples { drawing_of, old_hem, old_history }
 import ./watcher {
   curtain_count, draw_level, has_hem_at, open_another_tab, open_first_visit, open_night,
   open_on_phone, reload, sky, sweep,
@@ -101,6 +101,20 @@ test "the steps that an earlier version stored still work, and its own sky is le
   }
 }
 
+test "a sky from before there was a backup opens with its steps, and is left alone" {
+  tab = open_night()
+  var earlier = History {}
+  for count in 1..=2 { _ = earlier.change(drawing_of([3137, 7059][..count])) }
+  tab.store(:unsent, "curtains", history_text.write(earlier))
+  for count in [2, 1, 0] {
+    reload(tab)
+    expect curtain_count(tab) == count
+    tab.press("ctrl+z")
+  }
+
+  expect tab.stored(:unsent, "curtains") == history_text.write(earlier)
+}
+
 test "a full sky refuses another curtain, and loses none" {
   set_time_limit(120s)
   tab = open_night()
@@ -170,6 +184,7 @@ test "a saved sky that has been damaged doesn't stop the page" {
     (TabStorageArea.local, "drawing", `{"hems":[{"points":[{"x":0,"y":0}]}]}`),
     (TabStorageArea.unsent, "sky", `{"hems":[{"points":[{"x":0,"y":0}]}]}`),
     (TabStorageArea.unsent, "curtains", `{"designs":[{"id":1,"hem":{"points":[]},"seed":0}]}`),
+    (TabStorageArea.local, "history", `{"designs":[{"id":1,"hem":{"points":[]},"seed":0}]}`),
   )
   tab.store(area, key, text)
   reload(tab)

@@ -100,11 +100,11 @@ test "a dialog that opens in the middle of a drag leaves nothing stuck" {
 test "a change that the tab didn't hear of drops a drag too" {
   tab = open_still_night()
   draw_b(tab)
-  only_b = tab.stored(:unsent, "curtains")
+  only_b = tab.stored(:local, "history")
   draw_a(tab)
   tab.press("v")
   start_sweep(tab, [(400.0, 175.0), (400.0, 100.0)])
-  tab.store(:unsent, "curtains", only_b, is_heard: false)
+  tab.store(:local, "history", only_b, is_heard: false)
   tab.pointer_up()
   expect curtain_count(tab) == 1 and is_b_marked(tab) and step_count(tab) == 1
 }

@@ -131,7 +131,8 @@ pub fn is_marked(tab: BrowserTab, from: (F64, F64), to: (F64, F64)) -> Bool {
     and points.all(((x, y)) => (from.1 + slope * (x - from.0) - y).abs() < 0.5)
 }
 
-// How many steps are stored, for Undo and Redo together.
+// How many steps are stored, for Undo and Redo together. The drawing and the number have a line
+// each.
 pub fn step_count(tab: BrowserTab) -> Int {
-  (tab.stored(:unsent, "curtains") else panic("nothing is stored")).lines().size - 1
+  (tab.stored(:local, "history") else panic("nothing is stored")).lines().size - 2
 }

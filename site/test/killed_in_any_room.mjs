@@ -71,11 +71,11 @@ const rounds = [
 ];
 
 async function steps(page) {
+  await page.press("p");
   const photos = await fill_album(page);
   const past = [`{"designs":[]}`];
   for (const { title, squeeze, changes, is_hopeless = false } of rounds) {
     console.log(title);
-    await page.press("p");
     await squeeze?.(page);
     for (const change of changes) {
       await change(page);
@@ -86,17 +86,19 @@ async function steps(page) {
     await sleep(2000);
     const has_warned = await says(page, "keep the sky");
     page = await page.kill_and_reopen();
+    await page.press("p");
     await sleep(1000);
     assert.equal(await photo_count(page), photos);
     if (!has_warned) assert.ok((await page.run(stored_drawing)) === past[0], "the sky was lost");
     assert.equal(has_warned, is_hopeless);
     if (is_hopeless) continue;
 
-    await page.press("p");
     const earlier = await walk(page, "z", ctrl);
     assert.ok(earlier.every((drawing, i) => drawing === past[i + 1]), "a step is wrong");
     await walk(page, "Z", ctrl | shift);
-    await page.press("p");
+
+    // The next round can't measure the room while the page is still storing these.
+    await sleep(1000);
   }
 }
 

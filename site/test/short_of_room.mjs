@@ -63,17 +63,21 @@ await with_page(async (page) => {
   await draw_and_expect_stored(page, 280);
 
   // And so it does if they're an earlier version's steps, though that version keeps its sky.
-  const old_sky = `localStorage["stet-account/:unsent/sky"]`;
-  await page.run(`{
-    delete localStorage.filler;
-    localStorage["${sky_key}"] = ${stored_drawing};
-    const middle = [{ points: Array.from({ length: 1200 }, (_, x) => ({ x, y: 3000 })) }];
-    const line = JSON.stringify({ place: -1, step: { front: 0, middle, back: 0 } });
-    ${old_sky} = '{"hems":[]}\\n' + line;
-  }`);
+  const old_skies = [["sky", `{"hems":[]}`, 360], ["curtains", `{"designs":[]}`, 320]];
+  for (const [key, drawing, y] of old_skies) {
+    const old_sky = `localStorage["stet-account/:unsent/${key}"]`;
+    await page.run(`{
+      delete localStorage.filler;
+      const lines = localStorage["${sky_key}"].split("\\n");
+      localStorage["${sky_key}"] = lines[0] + "\\n" + lines.at(-1);
+      const middle = [{ points: Array.from({ length: 1200 }, (_, x) => ({ x, y: 3000 })) }];
+      const line = JSON.stringify({ place: -1, step: { front: 0, middle, back: 0 } });
+      ${old_sky} = '${drawing}\\n' + line;
+    }`);
 
-  await page.reload();
-  await leave_room(page, 0);
-  await draw_and_expect_stored(page, 360);
-  assert.equal(await page.run(old_sky), `{"hems":[]}`);
+    await page.reload();
+    await leave_room(page, 0);
+    await draw_and_expect_stored(page, y);
+    assert.equal(await page.run(old_sky), drawing);
+  }
 });

@@ -13,7 +13,7 @@ const time_limit = 120_000;
 const is_painted = `document.querySelector("canvas")?.width === 800`;
 
 // The key of the sky in local storage, and an expression for its drawing, which is the first line.
-export const sky_key = "stet-account/:unsent/curtains";
+export const sky_key = "history";
 export const stored_drawing = `localStorage["${sky_key}"].split("\\n")[0]`;
 
 // The modifiers of a key.

@@ -43,7 +43,7 @@ export async function with_page(steps, { room } = {}) {
   process.exit(0);
 }
 
-async function visit(address, profile, { room }) {
+async function visit(address, profile, { room, prepare }) {
   const browser = start_chromium(profile);
   const page = await open_tab(browser);
   const { origin } = new URL(address);
@@ -52,6 +52,7 @@ async function visit(address, profile, { room }) {
     source: `localStorage.drawing ??= '{"hems":[]}'`,
   });
 
+  await prepare?.(page);
   await page.send("Page.navigate", { url: address });
   await page.until(is_painted);
 
@@ -61,9 +62,10 @@ async function visit(address, profile, { room }) {
   }
 
   // Gives the page as it opens in a new browser, with only what this one had put on the disk.
-  async function kill_and_reopen() {
+  // `prepare` is given the tab before the page loads.
+  async function kill_and_reopen(prepare) {
     await browser.kill();
-    return visit(address, profile, { room });
+    return visit(address, profile, { room, prepare });
   }
 
   // It has a window of its own, so that this tab stays in view.

@@ -16,8 +16,14 @@ const time_to_warn = 1500ms
 // How long another tab is given to back up its own change. It may have been closed first.
 const time_for_other_tab = 1s
 
+// Storage that takes longer than this to answer may never do so.
+const time_to_read = 3s
+
 // The number of the edition that's in the backup, whichever tab put it there.
 live kept = storage.slot("backed-up", 0, shows_notice: false)
+
+// Whether the first try at reading the backup is over.
+var has_answered = false
 
 // The number of this tab's latest change.
 var own_number = 0
@@ -27,6 +33,7 @@ var is_short = false
 
 task keep_up {
   var is_read = await read_back(), number = 0
+  @has_answered = true
   loop {
     await until night.edition.number != number
     number = night.edition.number
@@ -36,6 +43,10 @@ task keep_up {
     if not is_read { is_read = await read_back() }
     if not (is_read and await write(night.edition)) { warn() }
   }
+}
+
+pub fn wait_for_reading() {
+  await race(() => await sleep(time_to_read), () => { await until @has_answered })
 }
 
 // Hears that this tab has made a change.

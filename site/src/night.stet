@@ -59,6 +59,12 @@ pub var sky = Sky {}
 pub var edition = Edition {}
 live drawing = @edition.history.drawing
 
+// Until the sky is open, there's nothing in it, and nothing can be hung.
+var is_open = false
+
+// The number of the edition that this tab's first change was made to.
+var first_changed: Int? = none
+
 // The form of the last sky that the page drew by itself.
 var form = Form.river
 
@@ -72,8 +78,12 @@ pub live is_stored = not @saved.has_failed
 pub live can_undo = @edition.history.can_undo()
 pub live can_redo = @edition.history.can_redo()
 
-// A first visit opens on an aurora that's already up. `half_width` is the view's, in sky units.
+// Opens the latest sky, which for a first visit is an aurora that's already up. `half_width` is the
+// view's, in sky units.
 pub fn begin(half_width: F64) {
+  await backup.wait_for_reading()
+  if @is_open { return }
+  catch_up()
   if stored_edition() is some(stored) { return take_up(stored) }
   take_up(Edition { history: history_from(forms.compose(@form, opening_seed, half_width)) })
   welcome_breeze()
@@ -82,9 +92,18 @@ pub fn begin(half_width: F64) {
 // Hears what the backup holds, which is later than `saved` if the browser was killed.
 pub fn recover(backed_up: Edition) {
   catch_up()
-  if backed_up.number <= (@saved.found?.number else 0) { return }
-  take_up(backed_up)
-  save()
+  if backed_up.number <= (@first_changed else @saved.value.number) { return }
+  if @first_changed is none {
+    take_up(backed_up)
+    return save()
+  }
+
+  // It was too slow to wait for, and an older sky has been changed meanwhile. Redo can have that.
+  meanwhile = @drawing
+  @edition.history = backed_up.history
+  @edition.number = max(@edition.number, backed_up.number)
+  if @edition.history.change(meanwhile) { _ = @edition.history.undo() }
+  show_and_save()
 }
 
 // An old history may run to megabytes, so it's left as text unless it's needed.
@@ -107,11 +126,13 @@ fn history_from(hems: [Hem]) -> History {
   History { drawing: Composition { designs: Composition {}.newcomers(hems) } }
 }
 
-fn take_up_saved() { take_up(stored_edition() else Edition {}) }
+fn take_up_saved() {
+  if @is_open { take_up(stored_edition() else Edition {}) }
+}
 
 fn take_up(stored: Edition) {
   is_redrawn = stored.history.drawing != @drawing
-  @edition = stored
+  (@edition, @is_open) = (stored, true)
   if is_redrawn { show() }
 }
 
@@ -135,6 +156,7 @@ fn show() {
 
 fn show_and_save() {
   show()
+  if @first_changed is none { @first_changed = @edition.number }
   @edition.number = @edition.next_number(Clock.now().ms())
   save()
   backup.follow(@edition.number)
@@ -185,7 +207,7 @@ fn put(latest: Edition) -> Bool {
 
 // Makes a change that can be undone.
 fn redraw(designs: [Design]) {
-  if @edition.history.change(Composition { designs }) { show_and_save() }
+  if @is_open and @edition.history.change(Composition { designs }) { show_and_save() }
 }
 
 // Whether there's room for another curtain. If there isn't, this says so.
@@ -232,6 +254,7 @@ pub fn clear() {
 }
 
 pub fn surprise(half_width: F64) {
+  if not @is_open { return }
   catch_up()
   @form = Form.all[(Int(@form) + 1) % Form.all.size]
   redraw(@drawing.newcomers(forms.compose(@form, Random.below(1_000_000), half_width)))

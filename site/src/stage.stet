@@ -35,7 +35,7 @@ fn animate(canvas: HTMLCanvasElement) {
   var sharpness = Sharpness()
   @lens = lens_for(canvas, sharpness)
   var painter = studio.open_studio(@lens)
-  night.begin(@lens.half_width())
+  await night.begin(@lens.half_width())
 
   var last_time = frame_time(await Window.next_frame())
   var woke_at = last_time

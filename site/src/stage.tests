@@ -87,6 +87,19 @@ test "a resting sky's photo is its picture, and a size that the exposure held ba
   expect tab.attribute(sky(), "width") == "1000"
 }
 
+test "a gust leaves a still night on a dense screen as sharp as it was" {
+  set_time_limit(120s)
+  tab = open_still_night()
+  tab.resize(390, 844, pixel_ratio: 3.0)
+  tab.press("n")
+  wait(1s)
+  (width, picture) = (tab.attribute(sky(), "width"), snapshot(tab))
+  tab.press("g")
+  wait(9s)
+  expect tab.attribute(sky(), "width") == width
+  expect snapshot(tab) == picture
+}
+
 test "the page holds no more memory as its rests come and go" {
   set_time_limit(120s)
   tab = open_still_night()

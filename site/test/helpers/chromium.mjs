@@ -8,8 +8,6 @@ import os from "node:os";
 import path from "node:path";
 import { setTimeout as sleep } from "node:timers/promises";
 
-const time_limit = 120_000;
-
 const is_painted = `document.querySelector("canvas")?.width === 800`;
 
 // The key of the sky in local storage, and an expression for its drawing, which is the first line.
@@ -29,7 +27,7 @@ const content_types = {
 
 // Runs `steps` with the page open on an empty sky, in a window of 800 by 600, and then exits.
 // `room` is how many bytes the browser allows the site.
-export async function with_page(steps, { room } = {}) {
+export async function with_page(steps, { room, time_limit = 120_000 } = {}) {
   setTimeout(() => {
     console.error("The script ran out of time.");
     process.exit(1);

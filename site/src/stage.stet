@@ -22,6 +22,12 @@ var is_wiped = false
 live needs_frames =
   not night.is_still or not night.sky.is_calm() or exposure.is_under_way or @is_wiped
 
+fn start(canvas: HTMLCanvasElement) {
+  @lens = lens_for(canvas, Sharpness())
+  await night.begin(@lens.half_width())
+  await animate(canvas)
+}
+
 fn animate(canvas: HTMLCanvasElement) {
   // Each frame that's painted goes on the canvas, and no other.
   claim before show(frame, _, _) {
@@ -33,9 +39,7 @@ fn animate(canvas: HTMLCanvasElement) {
   pen = canvas.get_context("2d", alpha: false) else return
   canvas.on_contextrestored(_ => @is_wiped = true)
   var sharpness = Sharpness()
-  @lens = lens_for(canvas, sharpness)
   var painter = studio.open_studio(@lens)
-  await night.begin(@lens.half_width())
 
   var last_time = frame_time(await Window.next_frame())
   var woke_at = last_time
@@ -187,7 +191,7 @@ pub view Stage() {
     class="sky with-{hand.tool.name}"
     role="img"
     aria-label="A night sky with {night.count.with_noun("curtain", "curtains")} of light"
-    on.mount={await animate(element)}
+    on.mount={await start(element)}
     on.pointerdown={hand.press(event, spot_of(event))}
     on.pointermove={for spot in path_of(event) { hand.move(event, spot) }}
     on.pointerup={hand.lift(event, spot_of(event))}

@@ -36,6 +36,10 @@ fn animate(canvas: HTMLCanvasElement) {
 
   claim before next_shot { pass_on.calls.size == next_shot.calls.size }
 
+  // The sharpness is never adjusted while the night is still.
+  claim before adapt { not night.is_still }
+  claim before next_shot { Sharpness.note.calls.size == adapt.calls.size }
+
   pen = canvas.get_context("2d", alpha: false) else return
   canvas.on_contextrestored(_ => @is_wiped = true)
   var sharpness = Sharpness()
@@ -64,15 +68,18 @@ fn animate(canvas: HTMLCanvasElement) {
 
     // An exposure is extra work that soon ends, so it says nothing about the device. Nor does a
     // frame that wasn't painted.
-    if shot.frame is not none and not exposure.shutter.is_open() {
-      sharpness.note(@lens.width * @lens.height, window.performance.now() - began)
-    }
+    if shot.frame is not none and not exposure.shutter.is_open() { adapt(edit sharpness, began) }
 
     if shot.frame is none and not @needs_frames {
       await rest(canvas, sharpness)
       woke_at = frame_time(window.performance.now())
     }
   }
+}
+
+// Goes by the time that the frame that's showing has taken.
+fn adapt(edit sharpness: Sharpness, began: F64) {
+  sharpness.note(@lens.width * @lens.height, window.performance.now() - began)
 }
 
 // Waits until a frame may have something to do.

@@ -26,9 +26,6 @@ async function open_resting_on_a(browser) {
 // Gives the picture that's showing after this long.
 const picture_after = (page, milliseconds) => page.pass(milliseconds).then(page.picture);
 
-const canvas_size = (page) =>
-  page.run(`(({ width, height }) => [width, height])(document.querySelector("canvas"))`);
-
 const tests = {
   async "a line is hung, and the page rests"(browser) {
     const page = await open_resting_on_a(browser);
@@ -122,7 +119,7 @@ const tests = {
     const page = await open_resting_on_a(browser);
     await page.resize(1000, 600);
     await page.pass(100);
-    assert.deepEqual(await canvas_size(page), [1000, 600]);
+    assert.deepEqual(await page.canvas_size(), [1000, 600]);
     for (const x of [230, 310, 500, 690, 770]) {
       assert.equal(await page.has_hem_at(x, 300), 250 < x && x < 750);
     }
@@ -139,7 +136,7 @@ const tests = {
       const media = density === 1.1 ? "screen" : "";
       if (is_announced) await page.send("Emulation.setEmulatedMedia", { media });
       await page.pass(is_announced ? 100 : 400);
-      assert.deepEqual(await canvas_size(page), [800 * density, 600 * density].map(Math.round));
+      assert.deepEqual(await page.canvas_size(), [800 * density, 600 * density].map(Math.round));
       await expect_rest(page);
     }
   },

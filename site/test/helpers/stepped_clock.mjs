@@ -7,7 +7,11 @@ function take_over_clock() {
   const [requests, timers] = [new Map(), new Map()];
   let now = Math.ceil(performance.now() / 100) * 100 + 1000;
   let last_id = 1_000_000;
-  performance.now = () => now;
+
+  // How many milliseconds each painting seems to take, and how many this frame has taken so far.
+  window.painting_time = 0;
+  let spent = 0;
+  performance.now = () => now + spent;
   Object.defineProperty(Event.prototype, "timeStamp", { get: () => now });
   window.requestAnimationFrame = (callback) => (requests.set(++last_id, callback), last_id);
   window.cancelAnimationFrame = (id) => requests.delete(id);
@@ -21,6 +25,7 @@ function take_over_clock() {
   const put = CanvasRenderingContext2D.prototype.putImageData;
   CanvasRenderingContext2D.prototype.putImageData = function (...parts) {
     counts.paints++;
+    spent += painting_time;
     put.apply(this, parts);
   };
 
@@ -29,7 +34,7 @@ function take_over_clock() {
     // The browser still delivers moves and new sizes with its own frames.
     await new Promise((resolve) => real_frame(() => real_frame(resolve)));
     for (let frame = 0; frame < milliseconds / 100; frame++) {
-      now += 100;
+      [now, spent] = [now + 100, 0];
       const due = [...requests.values()];
       requests.clear();
       if (due.length > 0) counts.frames++;
@@ -86,7 +91,10 @@ export async function open_still_night(page, { is_first_visit = false } = {}) {
     return above.green > Math.max(100, above.red + 30, above.blue + 25, below.green + 40);
   }
 
+  const canvas_size = () =>
+    page.run(`(({ width, height }) => [width, height])(document.querySelector("canvas"))`);
+
   const has = (selector) => page.run(`document.querySelector("${selector}") !== null`);
   const click = (selector) => page.run(`document.querySelector("${selector}").click()`);
-  return { ...page, pass, count, picture, color_at, has_hem_at, has, click };
+  return { ...page, pass, count, picture, canvas_size, color_at, has_hem_at, has, click };
 }

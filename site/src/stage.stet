@@ -67,8 +67,10 @@ fn animate(canvas: HTMLCanvasElement) {
     last_time = now
 
     // An exposure is extra work that soon ends, so it says nothing about the device. Nor does a
-    // frame that wasn't painted.
-    if shot.frame is not none and not exposure.shutter.is_open() { adapt(edit sharpness, began) }
+    // frame that wasn't painted. A still night keeps its pixels, however smoothly it's painted.
+    if shot.frame is not none and not exposure.shutter.is_open() and not night.is_still {
+      adapt(edit sharpness, began)
+    }
 
     if shot.frame is none and not @needs_frames {
       await rest(canvas, sharpness)

@@ -28,7 +28,7 @@ var has_answered = false
 // The number of this tab's latest change.
 var own_number = 0
 
-// Whether the last backup had to go without some of its steps.
+// Whether the last backup was short of room.
 var is_short = false
 
 task keep_up {
@@ -93,24 +93,38 @@ fn write(latest: Edition) -> Bool {
 
   // Finding how many steps fit takes a while, and the sky can't wait for that.
   if not await room.leaving(0, () => await put(latest.within(0))) { return false }
-  _ = await room.leaving(room.for_sky, () => await put_what_fits(latest))
+  await add_steps(latest)
   true
 }
 
-// Halves the steps until they fit, unless the sky changes again first.
+// If there isn't room for the largest sky, the steps leave over half of what there is. A sky that's
+// larger than that couldn't be replaced anyway.
+fn add_steps(latest: Edition) {
+  var spare = room.for_sky
+  while spare > 0 and is_current(latest) {
+    has_room = await room.leaving(spare, () => {
+      if await put_what_fits(latest) and spare == room.for_sky { @is_short = false }
+      true
+    })
+
+    if has_room { return }
+    spare /= 2
+  }
+}
+
+// Halves the steps until they fit, and returns true if all of them did.
 fn put_what_fits(latest: Edition) -> Bool {
   var reach = latest.history.reach()
-  while reach > 0 and night.edition.number == latest.number {
-    if await put(latest.within(reach)) {
-      @is_short = reach < latest.history.reach()
-      return true
-    }
-
+  while reach > 0 and is_current(latest) {
+    if await put(latest.within(reach)) { return reach == latest.history.reach() }
     reach /= 2
   }
 
   false
 }
+
+// A later change doesn't wait for this one's steps.
+fn is_current(latest: Edition) -> Bool { night.edition.number == latest.number }
 
 fn put(backup: Edition) -> Bool { await put_text(edition.write(backup), backup.number) }
 

@@ -4,7 +4,7 @@
 // with it are the nearest.
 import assert from "node:assert/strict";
 import { setTimeout as sleep } from "node:timers/promises";
-import { ctrl, shift, stored_drawing, with_page } from "./helpers/chromium.mjs";
+import { ctrl, shift, sky_key, stored_drawing, with_page } from "./helpers/chromium.mjs";
 import { draw, fill_album, photo_count, picker, says, walk } from "./helpers/keeping.mjs";
 
 const pick = picker(7);
@@ -28,6 +28,10 @@ async function take_room(free) {
   await edit((files) => files.delete("gap"));
 }
 
+// Whether local storage reached the disk before the kill is luck, so this takes the worst case.
+const lose_local_sky = (tab) =>
+  tab.send("Page.addScriptToEvaluateOnNewDocument", { source: `delete localStorage.${sky_key}` });
+
 const surprise = (page) => page.press("n");
 const clear = (page) => page.press("c");
 const stroke = (page) => draw(page, pick([140, 220, 300]));
@@ -50,11 +54,12 @@ const rounds = [
     changes: [...small_changes(), clear, ...Array(12).fill(longest_stroke), nudge, nudge],
   },
   { title: "the largest sky, once it has come back", changes: Array(5).fill(nudge) },
-  { title: "small skies, after the largest", changes: small_changes() },
+  { title: "small skies, after the largest", changes: small_changes(), fewest_steps: 1 },
   {
     title: "room for a few small skies, and no more",
     squeeze: (page) => page.run(`(${take_room})(150_000)`),
-    changes: small_changes(),
+    changes: [...small_changes(), clear, stroke, stroke, stroke],
+    fewest_steps: 3,
   },
   {
     title: "storage that never answers",
@@ -74,7 +79,7 @@ async function steps(page) {
   await page.press("p");
   const photos = await fill_album(page);
   const past = [`{"designs":[]}`];
-  for (const { title, squeeze, changes, is_hopeless = false } of rounds) {
+  for (const { title, squeeze, changes, fewest_steps = 0, is_hopeless = false } of rounds) {
     console.log(title);
     await squeeze?.(page);
     for (const change of changes) {
@@ -85,7 +90,7 @@ async function steps(page) {
 
     await sleep(2000);
     const has_warned = await says(page, "keep the sky");
-    page = await page.kill_and_reopen();
+    page = await page.kill_and_reopen(lose_local_sky);
     await page.press("p");
     await sleep(1000);
     assert.equal(await photo_count(page), photos);
@@ -95,6 +100,7 @@ async function steps(page) {
 
     const earlier = await walk(page, "z", ctrl);
     assert.ok(earlier.every((drawing, i) => drawing === past[i + 1]), "a step is wrong");
+    assert.ok(earlier.length >= fewest_steps, "steps were dropped though there was room");
     await walk(page, "Z", ctrl | shift);
 
     // The next round can't measure the room while the page is still storing these.

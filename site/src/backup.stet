@@ -28,6 +28,9 @@ var has_answered = false
 // The number of this tab's latest change.
 var own_number = 0
 
+// The latest edition that was refused, or that should be in the backup by now.
+var overdue_number = 0
+
 // Whether the last backup was short of room.
 var is_short = false
 
@@ -41,8 +44,20 @@ task keep_up {
 
     // A backup that couldn't be read may have a later sky, so it mustn't be replaced.
     if not is_read { is_read = await read_back() }
-    if not (is_read and await write(night.edition)) { warn() }
+    if not (is_read and await write(night.edition)) { @overdue_number = number }
   }
+}
+
+// If nothing could be saved at all, the slot's own notice says so.
+task warn {
+  run while @kept.value < @overdue_number and night.is_stored
+  restart on @overdue_number
+
+  _ = await toasts.show_with_button(
+    "This browser couldn’t keep the sky safe from a crash.",
+    "OK",
+    kind: :warning,
+  )
 }
 
 pub fn wait_for_reading() {
@@ -55,7 +70,7 @@ pub action follow(number: Int) {
 
   @own_number = number
   await sleep(time_to_warn)
-  if @kept.value < number { warn() }
+  @overdue_number = max(@overdue_number, number)
 }
 
 // Returns false if the browser wouldn't say what's there.
@@ -132,17 +147,4 @@ fn put_text(text: Str, number: Int) -> Bool {
   is_stored = await Storage.set_file(key, File([text], key))
   if is_stored { @kept.set(number) }
   is_stored
-}
-
-// This isn't said again while it's showing, or on top of the notice that nothing could be saved.
-action warn() {
-  skip if running
-
-  if not night.is_stored { return }
-  toasts.show(
-    "This browser couldn’t keep the sky safe. If it crashes, your latest changes may be lost.",
-    kind: :warning,
-    duration: 5s,
-  )
-  await sleep(5s)
 }

@@ -45,6 +45,12 @@ async function nudge(page) {
   for (const key of ["k", "ArrowUp", "d"]) await page.press(key);
 }
 
+async function dismiss_warning(page) {
+  await sleep(2000);
+  await page.run(`document.querySelector("[aria-label=Dismiss]").click()`);
+  await page.until(`!document.body.innerText.includes("keep the sky")`);
+}
+
 const some_of = (changes, count) => Array.from({ length: count }, () => pick(changes));
 const small_changes = () => [...some_of([surprise, surprise, clear, stroke], 25), surprise];
 
@@ -70,7 +76,7 @@ const rounds = [
   {
     title: "no room at all",
     squeeze: (page) => page.run(`(${take_room})(0)`),
-    changes: [surprise],
+    changes: [surprise, dismiss_warning, surprise],
     is_hopeless: true,
   },
 ];

@@ -1,6 +1,6 @@
 #!/usr/bin/env node
 // While the night stays still, the same calm sky in the same window is the same picture, whatever
-// came between, on a device of any speed. A page test's paintings take no time, so it can't be slow.
+// came between, on a device of any speed. In a page test, painting never takes any time.
 import assert from "node:assert/strict";
 import { ctrl, with_page } from "./helpers/chromium.mjs";
 import { draw, picker } from "./helpers/keeping.mjs";

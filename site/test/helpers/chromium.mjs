@@ -186,5 +186,6 @@ async function open_tab(browser, options = {}) {
 
   await send("Page.enable");
   await resize(800, 600);
-  return { send, next, run, until, mouse, sweep, press, hold_shutter, slow_by, resize, curtain_count };
+  const inputs = { mouse, sweep, press, hold_shutter };
+  return { send, next, run, until, ...inputs, slow_by, resize, curtain_count };
 }

@@ -1,11 +1,13 @@
 import random
 import test_tabs { BrowserTab, becomes_true, css, open_tab, wait }
 import ./png_reader { read_png }
-import ./watcher { draw_level, expose, is_green, open_night, open_still_night, snapshot }
+import ./watcher {
+  album_caption, draw_level, expose, is_green, open_night, open_still_night, reload, snapshot,
+}
 
 with test_tabs
 
-fn shown_caption(tab: BrowserTab) -> List<Text> { tab.texts(css(".album .caption")) }
+fn confirm_deletion(tab: BrowserTab) { tab.click(css(".confirm button", text: "Delete")) }
 
 test "an empty album says how to take a photo" {
   tab = open_night()
@@ -22,14 +24,13 @@ test "photos outlast a reload, and Save gives the one that's chosen" {
   expose(tab, 400ms)
   tab.click("Clear")
   expose(tab, 700ms)
-  tab.reload()
-  wait(300ms)
+  reload(tab)
   expect tab.texts("Album") == ["2"]
   tab.click("Album")
-  expect shown_caption(tab) == ["0.7 s · 7 frames"]
+  expect album_caption(tab) == ["0.7 s · 7 frames"]
   tab.click("Save")
   tab.click("0.4 s · 4 frames")
-  expect shown_caption(tab) == ["0.4 s · 4 frames"]
+  expect album_caption(tab) == ["0.4 s · 4 frames"]
   tab.click("Save")
   expect tab.downloads().map(file => is_green(read_png(file.body).color_at(400, 274)))
     == [false, true]
@@ -45,12 +46,11 @@ test "a photo is deleted only after a yes, and stays deleted" {
   tab.click("See it in the album")
   tab.click("Delete photo")
   tab.click("Cancel")
-  expect shown_caption(tab) == ["0.7 s · 7 frames"]
+  expect album_caption(tab) == ["0.7 s · 7 frames"]
   tab.click("Delete photo")
-  tab.click(css(".confirm button", text: "Delete"))
-  expect shown_caption(tab) == ["0.4 s · 4 frames"]
-  tab.reload()
-  wait(300ms)
+  confirm_deletion(tab)
+  expect album_caption(tab) == ["0.4 s · 4 frames"]
+  reload(tab)
   expect tab.texts("Album") == ["1"]
 }
 
@@ -111,11 +111,10 @@ test "each photo is listed, chosen and deleted by itself, whatever it shares wit
     }
 
     tab.click("Delete photo")
-    tab.click(css(".confirm button", text: "Delete"))
+    confirm_deletion(tab)
   }
 
-  tab.reload()
-  wait(300ms)
+  reload(tab)
   expect tab.texts("Album") == [""]
 }
 
@@ -128,8 +127,8 @@ test "a photo whose key has no random word is still shown, and can be deleted" {
   tab.click("Album")
   tab.click("0.4 s · 4 frames")
   tab.click("Delete photo")
-  tab.click(css(".confirm button", text: "Delete"))
-  expect tab.stored_file(key) is none and shown_caption(tab) == ["0.1 s · 1 frame"]
+  confirm_deletion(tab)
+  expect tab.stored_file(key) is none and album_caption(tab) == ["0.1 s · 1 frame"]
 }
 
 test "the arrow keys page through the album, from the newest photo" {
@@ -144,7 +143,7 @@ test "the arrow keys page through the album, from the newest photo" {
     ("left", "0.4 s · 4 frames"),
   ] {
     tab.press_in(css(".zoomable-frame"), key)
-    expect shown_caption(tab) == [caption]
+    expect album_caption(tab) == [caption]
   }
 }
 
@@ -155,20 +154,19 @@ test "a photo from another window doesn't take the place of the one that's being
   first.click("Album")
   first.click("Delete photo")
   expose(second, 1s)
-  expect first.count(css(".strip button")) == 2 and shown_caption(first) == ["5.0 s · 50 frames"]
+  expect first.count(css(".strip button")) == 2 and album_caption(first) == ["5.0 s · 50 frames"]
 
   second.click("Album")
   second.click("5.0 s · 50 frames")
   second.click("Delete photo")
-  second.click(css(".confirm button", text: "Delete"))
+  confirm_deletion(second)
   wait(100ms)
 
   // The question has nothing left to ask about.
   expect first.count(css(".confirm")) == 0
   for tab in [first, second] {
-    expect tab.count(css(".strip button")) == 1 and shown_caption(tab) == ["1.0 s · 10 frames"]
-    tab.reload()
-    wait(300ms)
+    expect tab.count(css(".strip button")) == 1 and album_caption(tab) == ["1.0 s · 10 frames"]
+    reload(tab)
     expect tab.texts("Album") == ["1"]
   }
 }
@@ -221,7 +219,7 @@ test "an open album stays on its photo, and Delete removes no other, whatever ha
         is_asking = false
       }
       (:accept, _, true) => {
-        tab.click(css(".confirm button", text: "Delete"))
+        confirm_deletion(tab)
         gone = shown
       }
       else => continue
@@ -231,7 +229,7 @@ test "an open album stays on its photo, and Delete removes no other, whatever ha
     if shown is none or shown == gone { (shown, is_asking) = (photos.last(), false) }
     wait(100ms)
     expected: List<Text> = if shown is some(photo) { [caption_of(photo)] } else { [] }
-    expect shown_caption(tab) == expected
+    expect album_caption(tab) == expected
     expect tab.is_visible("Delete this photo?") == is_asking
     expect tab.count(css(".strip button")) == photos.size
   }

@@ -1,8 +1,8 @@
 import test_tabs { BrowserTab, css, wait }
 import ./png_reader { read_png }
 import ./watcher {
-  choose_at, curtain_count, draw_level, expose, has_hem_at, is_green, open_first_visit, open_night,
-  open_on_phone, sky, snapshot, start_sweep, sweep,
+  choose_at, curtain_count, draw_level, expose, has_hem_at, is_green, latest_caption,
+  open_first_visit, open_night, open_on_phone, sky, snapshot, start_sweep, sweep,
 }
 
 with test_tabs
@@ -236,7 +236,7 @@ test "a phone can shape a curtain during an exposure, whose photo has no mark or
     wait(500ms)
   }
 
-  expect tab.texts(css(".latest .caption")) == ["1.0 s · 10 frames"]
+  expect latest_caption(tab) == ["1.0 s · 10 frames"]
   tab.tap("Save")
   photo = read_png(tab.downloads()[1].body).bytes
   tab.tap("Close settings")

@@ -1,15 +1,15 @@
 import test_tabs { BrowserTab, wait }
-import ./watcher { curtain_count, draw_level, open_another_tab, open_still_night, reload }
+import ./watcher {
+  curtain_count, draw_level, open_another_tab, open_still_night, reload, store_sky, stored_sky,
+}
 
 with test_tabs
-
-fn stored_sky(tab: BrowserTab) -> Text? { tab.stored(:local, "history") }
 
 fn backed_up_sky(tab: BrowserTab) -> Text? { tab.stored_file(key)?.text() }
 
 // Opens the page as it is after a kill, with local storage as it was some changes ago.
 fn reopen_with(tab: BrowserTab, stale: Str?) {
-  tab.store(:local, "history", stale, is_heard: false)
+  store_sky(tab, stale, is_heard: false)
   reload(tab)
 }
 
@@ -41,7 +41,7 @@ test "a change whose tab was closed at once is backed up by another" {
   tab = open_still_night()
   draw_level(tab, 340.0)
   cleared = edition.write(Edition { number: Clock.now().ms() })
-  tab.store(:local, "history", cleared)
+  store_sky(tab, cleared)
   wait(1500ms)
   expect backed_up_sky(tab) == cleared
 }

@@ -1,15 +1,11 @@
 import test_tabs { BrowserTab, TestColor, css, role, wait }
 import ./png_reader { Png, read_png }
-import ./watcher { change_rate, draw_level, is_green, open_night, real_screens, sky, sweep }
+import ./watcher {
+  album_caption, change_rate, draw_level, is_green, is_shutter_open, latest_caption, open_night,
+  real_screens, sky, sweep,
+}
 
 with test_tabs
-
-fn is_open(tab: BrowserTab) -> Bool { tab.attribute("Shutter", "aria-pressed") == "true" }
-
-fn captions(tab: BrowserTab) -> List<Text> {
-  wait(300ms)
-  tab.texts(css(".latest .caption"))
-}
 
 fn saved_photo(tab: BrowserTab) -> Png {
   wait(300ms)
@@ -67,13 +63,13 @@ test "holding the shutter exposes until it's let go, even off the button" {
   tab.hover("Shutter")
   tab.pointer_down()
   wait(1200ms)
-  expect is_open(tab) and tab.has_text(css(".hint"), "Let go to finish")
+  expect is_shutter_open(tab) and tab.has_text(css(".hint"), "Let go to finish")
   tab.point_at(sky(), 100.0, 100.0)
   tab.pointer_up()
-  expect not is_open(tab)
-  expect captions(tab) == ["1.2 s · 12 frames"]
+  expect not is_shutter_open(tab)
+  expect latest_caption(tab) == ["1.2 s · 12 frames"]
   tab.click("Put away")
-  expect captions(tab) == []
+  expect latest_caption(tab) == []
 }
 
 test "a held shutter takes in every frame of a real screen" {
@@ -85,23 +81,23 @@ test "a held shutter takes in every frame of a real screen" {
   tab.key_down("s")
   wait(gap * 125)
   tab.key_up("s")
-  expect captions(tab) == ["{gap.ms() / 8}.0 s · 125 frames"]
+  expect latest_caption(tab) == ["{gap.ms() / 8}.0 s · 125 frames"]
 }
 
 test "a click locks the shutter open, and a second click closes it" {
   tab = open_night()
   tab.click("Shutter")
   wait(2s)
-  expect is_open(tab) and tab.has_text(css(".hint"), "Press the shutter again to finish")
+  expect is_shutter_open(tab) and tab.has_text(css(".hint"), "Press the shutter again to finish")
   tab.click("Shutter")
-  expect captions(tab) == ["2.0 s · 20 frames"] and not is_open(tab)
+  expect latest_caption(tab) == ["2.0 s · 20 frames"] and not is_shutter_open(tab)
 }
 
 test "an exposure that no frame fell in makes no photo" {
   tab = open_night()
   tab.click("Shutter")
   tab.click("Shutter")
-  expect captions(tab) == [] and not is_open(tab)
+  expect latest_caption(tab) == [] and not is_shutter_open(tab)
 }
 
 test "a touch that's interrupted, or a hidden tab, ends the exposure and keeps it" {
@@ -109,14 +105,14 @@ test "a touch that's interrupted, or a hidden tab, ends the exposure and keeps i
   tab.finger_down("Shutter", 20.0, 20.0)
   wait(500ms)
   tab.cancel_touch()
-  expect captions(tab) == ["0.5 s · 5 frames"]
+  expect latest_caption(tab) == ["0.5 s · 5 frames"]
 
   tab.click("Shutter")
   wait(700ms)
   tab.hide()
   wait(1m)
   tab.show()
-  expect captions(tab) == ["0.7 s · 7 frames"] and not is_open(tab)
+  expect latest_caption(tab) == ["0.7 s · 7 frames"] and not is_shutter_open(tab)
 }
 
 test "an exposure that ends as its tab is hidden is kept, though the tab is never shown again" {
@@ -131,7 +127,7 @@ test "an exposure that ends as its tab is hidden is kept, though the tab is neve
   tab.close()
   later = open_night()
   later.click("Album")
-  expect later.texts(css(".album .caption")) == ["0.4 s · 4 frames"]
+  expect album_caption(later) == ["0.4 s · 4 frames"]
 }
 
 test "the browser asks before a reload in the middle of an exposure" {
@@ -153,8 +149,8 @@ test "a shutter that's held by its key closes when the window loses the focus" {
   tab.key_down("s")
   wait(400ms)
   leave_window(tab)
-  expect not is_open(tab)
-  expect captions(tab) == ["0.4 s · 4 frames"]
+  expect not is_shutter_open(tab)
+  expect latest_caption(tab) == ["0.4 s · 4 frames"]
 }
 
 test "a locked shutter stays open when the window loses the focus" {
@@ -164,7 +160,7 @@ test "a locked shutter stays open when the window loses the focus" {
   leave_window(tab)
   wait(300ms)
   tab.click("Shutter")
-  expect captions(tab) == ["0.7 s · 7 frames"]
+  expect latest_caption(tab) == ["0.7 s · 7 frames"]
 }
 
 test "an exposure carries on at its first size when the window changes" {
@@ -175,7 +171,7 @@ test "an exposure carries on at its first size when the window changes" {
   tab.resize(500, 700)
   wait(300ms)
   tab.click("Shutter")
-  expect captions(tab) == ["0.6 s · 6 frames"]
+  expect latest_caption(tab) == ["0.6 s · 6 frames"]
   photo = saved_photo(tab)
   expect (photo.width, photo.height) == (800, 600)
   expect tab.attribute(sky(), "width") == "500"
@@ -192,7 +188,7 @@ test "a shutter that's forgotten closes itself after five minutes" {
   tab.click("Shutter")
   wait(302s)
   expect tab.is_visible("The shutter closed itself after 5 minutes.")
-  expect captions(tab) == ["300.0 s · 300 frames"]
+  expect latest_caption(tab) == ["300.0 s · 300 frames"]
 }
 
 test "a bare click, as from a screen reader, opens the shutter and closes it" {
@@ -200,7 +196,7 @@ test "a bare click, as from a screen reader, opens the shutter and closes it" {
   tab.fire_event("Shutter", "click")
   wait(600ms)
   tab.fire_event("Shutter", "click")
-  expect captions(tab) == ["0.6 s · 6 frames"]
+  expect latest_caption(tab) == ["0.6 s · 6 frames"]
 }
 
 test "one finger can hold the shutter while another draws" {
@@ -212,7 +208,7 @@ test "one finger can hold the shutter while another draws" {
   tab.finger_up(finger: 2)
   wait(600ms)
   tab.finger_up()
-  expect captions(tab) == ["0.8 s · 8 frames"] and not is_open(tab)
+  expect latest_caption(tab) == ["0.8 s · 8 frames"] and not is_shutter_open(tab)
   expect is_green(saved_photo(tab).color_at(400, 274))
 }
 
@@ -221,7 +217,7 @@ test "two taps of a finger open the shutter and close it" {
   tab.tap("Shutter")
   wait(600ms)
   tab.tap("Shutter")
-  expect captions(tab) == ["0.6 s · 6 frames"] and not is_open(tab)
+  expect latest_caption(tab) == ["0.6 s · 6 frames"] and not is_shutter_open(tab)
 }
 
 test "an interrupted touch doesn't end an exposure that S is holding" {
@@ -233,7 +229,7 @@ test "an interrupted touch doesn't end an exposure that S is holding" {
   tab.cancel_touch()
   wait(1500ms)
   tab.key_up("s")
-  expect captions(tab) == ["3.0 s · 30 frames"] and tab.texts("Album") == ["1"]
+  expect latest_caption(tab) == ["3.0 s · 30 frames"] and tab.texts("Album") == ["1"]
 }
 
 type Holder = key | space_on_button | mouse | finger | lock
@@ -274,7 +270,7 @@ test "whatever holds the shutter, no stray touch on its button ends the exposure
   }
 
   wait(200ms)
-  expect is_open(tab)
+  expect is_shutter_open(tab)
   match holder {
     :key => tab.key_up("s")
     :space_on_button => tab.key_up("space")
@@ -283,6 +279,6 @@ test "whatever holds the shutter, no stray touch on its button ends the exposure
     :lock => tab.tap("Shutter")
   }
 
-  expect captions(tab) == ["0.7 s · 7 frames"] and tab.texts("Album") == ["1"]
-  expect not is_open(tab)
+  expect latest_caption(tab) == ["0.7 s · 7 frames"] and tab.texts("Album") == ["1"]
+  expect not is_shutter_open(tab)
 }

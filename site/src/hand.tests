@@ -1,7 +1,7 @@
 import test_tabs { BrowserTab, TestColor, css, wait }
 import ./watcher {
-  change_rate, curtain_count, draw_level, has_hem_at, is_stirred, open_night, real_screens, reload,
-  sky, snapshot, start_sweep, sweep,
+  change_rate, curtain_count, draw_level, has_hem_at, is_shutter_open, is_stirred, open_night,
+  real_screens, reload, sky, snapshot, start_sweep, sweep,
 }
 
 with test_tabs
@@ -215,7 +215,7 @@ test "a sweep may dip into the lake and over the toolbar, and come back" {
   tab = open_night()
   sweep(tab, [(150.0, 280.0), (330.0, 280.0), (400.0, 560.0), (470.0, 280.0), (650.0, 280.0)])
   expect curtain_count(tab) == 1 and has_hem_at(tab, 250.0, 280.0) and has_hem_at(tab, 560.0, 280.0)
-  expect tab.attribute("Shutter", "aria-pressed") == "false"
+  expect not is_shutter_open(tab)
 }
 
 test "a scribble that runs out of hem is hung as far as it got, with a word why" {

@@ -1,6 +1,7 @@
 import test_tabs { css, role, wait }
 import ./watcher {
-  curtain_count, draw_level, has_hem_at, is_stirred, open_night, start_sweep, sweep,
+  album_caption, curtain_count, draw_level, has_hem_at, is_shutter_open, is_stirred, latest_caption,
+  open_night, start_sweep, sweep,
 }
 
 with test_tabs
@@ -15,8 +16,7 @@ test "holding S exposes, through key repeats and a flick of the wind" {
   sweep(tab, [(250.0, 280.0), (400.0, 280.0)])
   wait(500ms)
   tab.key_up("s")
-  wait(300ms)
-  expect tab.texts(css(".latest .caption")) == ["1.0 s · 10 frames"]
+  expect latest_caption(tab) == ["1.0 s · 10 frames"]
   expect is_stirred(tab, 280.0)
 }
 
@@ -27,7 +27,7 @@ test "letting go of S closes the shutter even if a dialog has opened" {
   tab.press("a")
   tab.key_up("s")
   wait(300ms)
-  expect tab.texts(css(".album .caption")) == ["0.4 s · 4 frames"]
+  expect album_caption(tab) == ["0.4 s · 4 frames"]
 }
 
 test "Escape drops a stroke, and a change of tool doesn't" {
@@ -99,9 +99,8 @@ test "Enter or Space holds the focused shutter, and their repeats take no extra 
   }
 
   tab.key_up(key)
-  wait(300ms)
-  expect tab.texts(css(".latest .caption")) == ["0.6 s · 6 frames"]
-  expect tab.texts("Album") == ["1"] and tab.attribute("Shutter", "aria-pressed") == "false"
+  expect latest_caption(tab) == ["0.6 s · 6 frames"]
+  expect tab.texts("Album") == ["1"] and not is_shutter_open(tab)
 }
 
 test "letting go of Enter or Space closes the shutter, though the focus has moved off it" {
@@ -113,8 +112,7 @@ test "letting go of Enter or Space closes the shutter, though the focus has move
   draw_level(tab, 280.0)
   expect not tab.is_focused("Shutter")
   tab.key_up(key)
-  wait(300ms)
-  expect tab.texts(css(".latest .caption")) == ["0.6 s · 6 frames"]
+  expect latest_caption(tab) == ["0.6 s · 6 frames"]
 }
 
 test "only the key that's holding the shutter lets go of it" {
@@ -124,8 +122,7 @@ test "only the key that's holding the shutter lets go of it" {
   tab.press_in("Shutter", "enter")
   wait(300ms)
   tab.key_up("s")
-  wait(300ms)
-  expect tab.texts(css(".latest .caption")) == ["0.7 s · 7 frames"]
+  expect latest_caption(tab) == ["0.7 s · 7 frames"]
 }
 
 test "a dialog that opens in the middle of a press leaves nothing stuck" {
@@ -144,5 +141,5 @@ test "a dialog that opens in the middle of a press leaves nothing stuck" {
   tab.press("a")
   tab.pointer_up()
   tab.click("Close")
-  expect tab.attribute("Shutter", "aria-pressed") == "false"
+  expect not is_shutter_open(tab)
 }

@@ -1,6 +1,6 @@
 // Whatever the watcher has made has to outlast a reload, unless the browser asks first.
 import test_tabs { BrowserTab, wait }
-import ./watcher { curtain_count, draw_level, expose, open_night }
+import ./watcher { curtain_count, draw_level, expose, is_shutter_open, open_night, reload }
 
 with test_tabs
 
@@ -27,7 +27,7 @@ fn make(tab: BrowserTab, steps: [Step]) -> Work {
       }
       :press_shutter => {
         tab.click("Shutter")
-        if tab.attribute("Shutter", "aria-pressed") == "true" { work.photos += 1 }
+        if is_shutter_open(tab) { work.photos += 1 }
       }
       :let_frames_pass => wait(200ms)
       :hide => {
@@ -67,7 +67,6 @@ test "once it's all stored, a reload asks nothing and loses nothing" {
   )
   tab = open_night()
   made = make(tab, steps)
-  tab.reload()
-  wait(300ms)
+  reload(tab)
   expect tab.browser_messages() == [] and work_in(tab) == made
 }

@@ -2,7 +2,7 @@ import test_tabs { BrowserTab, TabStorageArea, css, wait }
 import ./rules/samples { drawing_of, old_hem, old_history }
 import ./watcher {
   curtain_count, draw_level, has_hem_at, open_another_tab, open_first_visit, open_night,
-  open_on_phone, reload, sky, sweep,
+  open_on_phone, reload, sky, sky_key, sweep,
 }
 
 with test_tabs
@@ -184,7 +184,7 @@ test "a saved sky that has been damaged doesn't stop the page" {
     (TabStorageArea.local, "drawing", `{"hems":[{"points":[{"x":0,"y":0}]}]}`),
     (TabStorageArea.unsent, "sky", `{"hems":[{"points":[{"x":0,"y":0}]}]}`),
     (TabStorageArea.unsent, "curtains", `{"designs":[{"id":1,"hem":{"points":[]},"seed":0}]}`),
-    (TabStorageArea.local, "history", `{"designs":[{"id":1,"hem":{"points":[]},"seed":0}]}`),
+    (TabStorageArea.local, sky_key, `{"designs":[{"id":1,"hem":{"points":[]},"seed":0}]}`),
   )
   tab.store(area, key, text)
   reload(tab)

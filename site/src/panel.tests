@@ -1,9 +1,9 @@
 import test_tabs { BrowserTab, css, wait }
 import ./png_reader { read_png }
 import ./watcher {
-  choose_at, curtain_count, draw_a, draw_b, draw_level, has_choice, has_hem_at, is_marked,
-  open_another_tab, open_on_phone, open_still_night, reload, sky, snapshot, start_sweep, step_count,
-  sweep,
+  choose_at, curtain_count, draw_level, draw_slope, has_choice, has_hem_at, is_marked,
+  is_slope_marked, open_another_tab, open_on_phone, open_still_night, reload, sky, snapshot,
+  start_sweep, step_count, sweep,
 }
 
 with test_tabs
@@ -22,7 +22,7 @@ fn set(tab: BrowserTab, slider: Str, percent: Int) {
 test "two curtains at half brightness give the light of one" {
   set_time_limit(120s)
   tab = open_still_night()
-  draw_a(tab)
+  draw_level(tab, 300.0)
   (noted, whole) = (tab.color_at(sky(), 400.0, 294.0), read_png(snapshot(tab)).bytes)
   choose_at(tab, 400.0, 300.0)
   expect settings(tab) == "100% 100% Classic"
@@ -31,7 +31,7 @@ test "two curtains at half brightness give the light of one" {
   expect half.color_at(400, 294).g < noted.g
   expect every i in 0..whole.size { half.bytes[i] <= whole[i] }
   tab.press("d")
-  draw_a(tab)
+  draw_level(tab, 300.0)
   tab.press("k")
   set(tab, "Brightness", 50)
   both = tab.color_at(sky(), 400.0, 294.0)
@@ -75,15 +75,15 @@ fn shape(tab: BrowserTab, y: F64, color: Str, slider: Str, percent: Int) {
 test "curtains drawn and shaped in the other order save the same file, and outlast a reload" {
   set_time_limit(180s)
   tab = open_still_night()
-  draw_a(tab)
-  draw_b(tab)
+  draw_level(tab, 300.0)
+  draw_slope(tab)
   shape(tab, 300.0, "Crimson", "Brightness", 150)
   shape(tab, 175.0, "Violet", "Height", 50)
   photo = snapshot(tab)
   tab.click("Clear")
   tab.click("Draw")
-  draw_b(tab)
-  draw_a(tab)
+  draw_slope(tab)
+  draw_level(tab, 300.0)
   shape(tab, 175.0, "Violet", "Height", 50)
   shape(tab, 300.0, "Crimson", "Brightness", 150)
   expect snapshot(tab) == photo
@@ -100,13 +100,13 @@ test "curtains drawn and shaped in the other order save the same file, and outla
 test "two tabs share a curtain's settings, and one's change drops the other's drag" {
   set_time_limit(180s)
   first = open_still_night()
-  draw_a(first)
-  draw_b(first)
+  draw_level(first, 300.0)
+  draw_slope(first)
   choose_at(first, 400.0, 175.0)
   second = open_another_tab()
   second.click("Erase")
   sweep(second, [(400.0, 300.0)])
-  expect curtain_count(first) == 1 and is_marked(first, (200.0, 150.0), (600.0, 200.0))
+  expect curtain_count(first) == 1 and is_slope_marked(first)
   choose_at(second, 400.0, 175.0)
   first.click("Green")
   for tab in [first, second] { expect settings(tab) == "100% 100% Green" }
@@ -120,12 +120,12 @@ test "two tabs share a curtain's settings, and one's change drops the other's dr
 
   first.click("Undo")
   choose_at(first, 400.0, 175.0)
-  expect is_marked(first, (200.0, 150.0), (600.0, 200.0)) and settings(first) == "100% 100% Green"
+  expect is_slope_marked(first) and settings(first) == "100% 100% Green"
 }
 
 fn open_with_choice() -> BrowserTab {
   tab = open_still_night()
-  draw_a(tab)
+  draw_level(tab, 300.0)
   choose_at(tab, 400.0, 300.0)
   tab
 }

@@ -1,23 +1,24 @@
 import test_tabs { BrowserTab, css, wait }
 import ./watcher {
-  draw_a, has_hem_at, is_stirred, open_another_tab, open_still_night, sky, snapshot, sweep,
+  draw_level, has_hem_at, is_stirred, latest_caption, open_another_tab, open_still_night, sky,
+  snapshot,
 }
 
 with test_tabs
 
-fn open_resting_on_a() -> BrowserTab {
+fn open_resting_curtain() -> BrowserTab {
   tab = open_still_night()
-  draw_a(tab)
+  draw_level(tab, 300.0)
   wait(5s)
   tab
 }
 
 test "Erase, Undo, Redo, Clear and Surprise each end a rest in the next frame" {
   set_time_limit(120s)
-  tab = open_resting_on_a()
+  tab = open_resting_curtain()
   tab.press("k")
 
-  // These take A down and bring it back, by turns.
+  // These take the curtain down and bring it back, by turns.
   for i, key in ["delete", "ctrl+z", "ctrl+shift+z", "ctrl+z", "c", "ctrl+z", "n"] {
     wait(2s)
     tab.press(key)
@@ -27,7 +28,7 @@ test "Erase, Undo, Redo, Clear and Surprise each end a rest in the next frame" {
 }
 
 test "a curtain that's dragged after a rest follows in the next frame, and goes back on Escape" {
-  tab = open_resting_on_a()
+  tab = open_resting_curtain()
   tab.press("v")
   tab.point_at(sky(), 400.0, 300.0)
   tab.pointer_down()
@@ -42,7 +43,7 @@ test "a curtain that's dragged after a rest follows in the next frame, and goes 
 }
 
 test "a resting tab shows what changed while it was hidden" {
-  tab = open_resting_on_a()
+  tab = open_resting_curtain()
   tab.hide()
   open_another_tab().press("c")
   tab.resize(1000, 600)
@@ -53,7 +54,7 @@ test "a resting tab shows what changed while it was hidden" {
 }
 
 test "a gust that ends a rest still dies away while its tab is hidden" {
-  tab = open_resting_on_a()
+  tab = open_resting_curtain()
   tab.press("g")
   (pause, is_running) = each((1s, true), (7s, false))
   tab.hide()
@@ -65,7 +66,7 @@ test "a gust that ends a rest still dies away while its tab is hidden" {
 
 test "a resting sky's photo is its picture, and a size that the exposure held back comes after it" {
   set_time_limit(120s)
-  tab = open_resting_on_a()
+  tab = open_resting_curtain()
   picture = snapshot(tab)
   wait(5s)
   tab.click("Shutter")
@@ -80,8 +81,7 @@ test "a resting sky's photo is its picture, and a size that the exposure held ba
     tab.show()
   }
 
-  wait(300ms)
-  expect tab.texts(css(".latest .caption")) == ["2.3 s · 23 frames"]
+  expect latest_caption(tab) == ["2.3 s · 23 frames"]
   tab.click("Save")
   expect tab.downloads()[1].body == picture
   expect tab.attribute(sky(), "width") == "1000"

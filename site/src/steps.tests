@@ -1,7 +1,9 @@
 // The steps of Undo and Redo belong to the sky, whatever tabs and reloads come between.
 import random
 import test_tabs { BrowserTab }
-import ./watcher { curtain_count, open_another_tab, open_night, reload, sweep }
+import ./watcher {
+  curtain_count, open_another_tab, open_night, reload, store_sky, stored_sky, sweep,
+}
 
 with test_tabs
 
@@ -9,7 +11,7 @@ type Move = draw | erase | clear | surprise | nudge | dim | undo | redo | reload
 
 // How many curtains a tab shows, and every point of the sky that a new one would open.
 fn look_at(tab: BrowserTab) -> (Int, Text) {
-  stored = tab.stored(:local, "history") else `{"designs":[]}`
+  stored = stored_sky(tab) else `{"designs":[]}`
   (curtain_count(tab), stored.lines()[0])
 }
 
@@ -78,13 +80,13 @@ test "a tab that missed another's change carries on from it" {
   set_time_limit(120s)
   tab = slowed(open_night())
   tab.press("n")
-  behind = tab.stored(:local, "history")
+  behind = stored_sky(tab)
   sweep(tab, [(300.0, 100.0), (400.0, 100.0)])
   sweep(tab, [(300.0, 200.0), (400.0, 200.0)])
   tab.press("ctrl+z")
-  ahead = tab.stored(:local, "history")
-  tab.store(:local, "history", behind)
-  tab.store(:local, "history", ahead, is_heard: false)
+  ahead = stored_sky(tab)
+  store_sky(tab, behind)
+  store_sky(tab, ahead, is_heard: false)
   expect curtain_count(tab) == 2
 
   (key, count, way_back) = each(
@@ -125,8 +127,8 @@ test "a hundred steps outlast a reload, and a lone tab has them even if nothing 
 test "a sky whose steps are damaged opens with those that can be read" {
   tab = slowed(open_night())
   for y in [100.0, 200.0, 300.0] { sweep(tab, [(300.0, y), (400.0, y)]) }
-  stored = tab.stored(:local, "history") else panic("nothing was stored")
-  tab.store(:local, "history", stored.replace(`"place":-2,`, "\"junk"))
+  stored = stored_sky(tab) else panic("nothing was stored")
+  store_sky(tab, stored.replace(`"place":-2,`, "\"junk"))
   reload(tab)
   expect curtain_count(tab) == 3
   tab.click("Undo")

@@ -61,6 +61,9 @@ pub fn sweep(tab: BrowserTab, corners: [(F64, F64)]) {
 
 pub fn draw_level(tab: BrowserTab, y: F64) { sweep(tab, [(150.0, y), (650.0, y)]) }
 
+// This line is high in the sky, and slopes down to the right.
+pub fn draw_slope(tab: BrowserTab) { sweep(tab, [(200.0, 150.0), (600.0, 200.0)]) }
+
 pub fn is_green(color: TestColor) -> Bool { color.g > color.r + 30 and color.g > color.b + 25 }
 
 // Whether a hem hangs here, with green just above it and much less below.
@@ -78,6 +81,21 @@ pub fn curtain_count(tab: BrowserTab) -> Int {
 pub fn is_stirred(tab: BrowserTab, y: F64) -> Bool {
   any step in 0..9 { not has_hem_at(tab, 200.0 + 50.0 * F64(step), y) }
 }
+
+pub fn is_shutter_open(tab: BrowserTab) -> Bool {
+  pressed = tab.attribute("Shutter", "aria-pressed")
+  expect pressed == "true" or pressed == "false"
+  pressed == "true"
+}
+
+// The caption on the latest photo's card, if there is one once a photo has had time to develop.
+pub fn latest_caption(tab: BrowserTab) -> List<Text> {
+  wait(300ms)
+  tab.texts(css(".latest .caption"))
+}
+
+// The caption of the photo that the album is open on, if there is one.
+pub fn album_caption(tab: BrowserTab) -> List<Text> { tab.texts(css(".album .caption")) }
 
 // Holds the shutter open by clicking it twice.
 pub fn expose(tab: BrowserTab, time: Duration) {
@@ -101,11 +119,6 @@ pub fn open_still_night() -> BrowserTab {
   tab.press("p")
   tab
 }
-
-// Two strokes that the tests of Shape share. A is level, and B slopes down above it.
-pub fn draw_a(tab: BrowserTab) { draw_level(tab, 300.0) }
-
-pub fn draw_b(tab: BrowserTab) { sweep(tab, [(200.0, 150.0), (600.0, 200.0)]) }
 
 pub fn choose_at(tab: BrowserTab, x: F64, y: F64) {
   tab.press("v")
@@ -131,8 +144,20 @@ pub fn is_marked(tab: BrowserTab, from: (F64, F64), to: (F64, F64)) -> Bool {
     and points.all(((x, y)) => (from.1 + slope * (x - from.0) - y).abs() < 0.5)
 }
 
+pub fn is_slope_marked(tab: BrowserTab) -> Bool { is_marked(tab, (200.0, 150.0), (600.0, 200.0)) }
+
+// This isn't taken from the page's code, so that the tests notice if the key there changes.
+pub const sky_key = "history"
+
+pub fn stored_sky(tab: BrowserTab) -> Text? { tab.stored(:local, sky_key) }
+
+// Replaces the sky in local storage, as another tab would.
+pub fn store_sky(tab: BrowserTab, text: Str?, is_heard: Bool = true) {
+  tab.store(:local, sky_key, text, is_heard: is_heard)
+}
+
 // How many steps are stored, for Undo and Redo together. The drawing and the number have a line
 // each.
 pub fn step_count(tab: BrowserTab) -> Int {
-  (tab.stored(:local, "history") else panic("nothing is stored")).lines().size - 2
+  (stored_sky(tab) else panic("nothing is stored")).lines().size - 2
 }

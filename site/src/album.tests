@@ -63,6 +63,19 @@ test "a photo that can't be stored can still be saved" {
   expect tab.downloads().size == 1
 }
 
+test "once a photo that couldn't be stored is deleted, a reload asks nothing" {
+  tab = open_still_night()
+  tab.set_storage_full(true)
+  expose(tab, 400ms)
+  expect tab.is_visible("This browser couldn’t keep that photo. Save it before you leave.")
+  tab.click("Album")
+  tab.click("Delete photo")
+  confirm_deletion(tab)
+  expect tab.has_text(css(".album"), "No photos yet.")
+  reload(tab)
+  expect tab.browser_messages() == []
+}
+
 test "a photo from another tab turns up in this one's album" {
   first = open_night()
   second = open_tab("/")

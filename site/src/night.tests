@@ -2,7 +2,7 @@ import test_tabs { BrowserTab, TabStorageArea, css, wait }
 import ./rules/samples { drawing_of, old_hem, old_history }
 import ./watcher {
   curtain_count, draw_level, has_hem_at, open_another_tab, open_first_visit, open_night,
-  open_on_phone, reload, sky, sky_key, sweep,
+  open_on_phone, open_still_night, reload, sky, sky_key, start_sweep, sweep,
 }
 
 with test_tabs
@@ -33,6 +33,17 @@ test "Undo takes back a curtain, an erasure and a clearing, in turn" {
 
   wait(100ms)
   expect has_hem_at(tab, 400.0, 120.0) and not has_hem_at(tab, 400.0, 320.0)
+}
+
+test "clearing an empty sky, or erasing in it, is no step, and keeps Redo" {
+  tab = open_still_night()
+  draw_level(tab, 300.0)
+  for key in ["ctrl+z", "c", "e"] { tab.press(key) }
+  sweep(tab, [(400.0, 300.0)])
+  expect tab.is_disabled("Undo")
+  tab.click("Redo")
+  wait(100ms)
+  expect curtain_count(tab) == 1 and has_hem_at(tab, 400.0, 300.0)
 }
 
 test "a phone can redo, until something else is drawn" {
@@ -115,6 +126,21 @@ test "a sky from before there was a backup opens with its steps, and is left alo
   expect tab.stored(:unsent, "curtains") == history_text.write(earlier)
 }
 
+test "of the skies that earlier versions stored, the latest that can be read opens" {
+  tab = open_still_night()
+  three = History { drawing: drawing_of([2000, 4000, 6000]) }
+  tab.store(:local, "drawing", `{"hems":[` + old_hem(3137) + "]}")
+  tab.store(:unsent, "sky", old_sky())
+  tab.store(:unsent, "curtains", history_text.write(three))
+  reload(tab)
+  expect curtain_count(tab) == 3
+  for (key, count) in [("curtains", 2), ("sky", 1)] {
+    tab.store(:unsent, key, "junk")
+    reload(tab)
+    expect curtain_count(tab) == count
+  }
+}
+
 test "a full sky refuses another curtain, and loses none" {
   set_time_limit(120s)
   tab = open_night()
@@ -125,6 +151,22 @@ test "a full sky refuses another curtain, and loses none" {
   draw_level(tab, 320.0)
   expect tab.is_visible("The sky holds 12 curtains. Erase one to make room.")
   expect curtain_count(tab) == 12 and not has_hem_at(tab, 400.0, 320.0)
+}
+
+test "a stroke is refused if another tab fills the sky while it's being drawn" {
+  set_time_limit(120s)
+  first = open_still_night()
+  for i in 0..11 {
+    sweep(first, [(60.0 * F64(i) + 20.0, 150.0), (60.0 * F64(i) + 70.0, 150.0)])
+  }
+
+  start_sweep(first, [(150.0, 300.0), (650.0, 300.0)])
+  draw_level(open_another_tab(), 220.0)
+  first.pointer_up()
+  expect first.is_visible("The sky holds 12 curtains. Erase one to make room.")
+  expect curtain_count(first) == 12
+  first.click("Undo")
+  expect curtain_count(first) == 11
 }
 
 test "two tabs share one sky, and either can undo or redo the other's work" {

@@ -162,6 +162,26 @@ test "a drag of a slider is one step, or none if it comes back or is dropped" {
   expect settings(tab) == "100% 100% Green" and tab.is_enabled("Redo") and step_count(tab) == 3
 }
 
+test "choosing another curtain ends a slider's drag as a step, and the rest of it does nothing" {
+  set_time_limit(120s)
+  tab = open_still_night()
+  for y in [300.0, 150.0] { draw_level(tab, y) }
+  choose_at(tab, 400.0, 300.0)
+  middle = tab.bounding_box("Height").width / 2.0
+  tab.point_at("Height", middle, 30.0)
+  tab.pointer_down()
+  tab.point_at("Height", 2.0 * middle, 30.0)
+  expect settings(tab) == "100% 150% Classic"
+  tab.press("k")
+  tab.point_at("Height", 0.0, 30.0)
+  tab.pointer_up()
+  expect is_marked(tab, (150.0, 150.0), (650.0, 150.0)) and settings(tab) == "100% 100% Classic"
+  tab.press("k")
+  expect is_marked(tab, (150.0, 300.0), (650.0, 300.0)) and settings(tab) == "100% 150% Classic"
+  tab.click("Undo")
+  expect settings(tab) == "100% 100% Classic" and curtain_count(tab) == 2
+}
+
 test "a finger's drag of a slider is one step unless it's interrupted, whatever brushes the sky" {
   set_time_limit(120s)
   tab = open_with_choice()

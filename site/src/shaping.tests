@@ -176,7 +176,7 @@ test "an arrow that repeats is one step, however its press ends" {
   tab.press("k")
   tab.key_down("up")
   for _ in 0..9 { tab.key_repeat("up") }
-  match each("release", "hide", "choose", "undo") {
+  match each("release", "hide", "choose", "pick a tool", "undo") {
     "release" => tab.key_up("up")
     "hide" => {
       tab.hide()
@@ -187,11 +187,27 @@ test "an arrow that repeats is one step, however its press ends" {
       tab.key_repeat("up")
       expect is_slope_marked(tab)
     }
+    "pick a tool" => tab.press("d")
     else => for button in ["Undo", "Redo"] { tab.click(button) }
   }
 
   wait(100ms)
   expect step_count(tab) == 3 and has_hem_at(tab, 400.0, 259.0)
+}
+
+test "Escape drops a held arrow's move for good, and keeps the choice" {
+  tab = open_still_night()
+  draw_level(tab, 300.0)
+  tab.press("k")
+  tab.key_down("up")
+  for _ in 0..9 { tab.key_repeat("up") }
+  expect is_marked(tab, (150.0, 259.0), (650.0, 259.0))
+  tab.press("escape")
+  tab.key_repeat("up")
+  tab.key_up("up")
+  expect is_marked(tab, (150.0, 300.0), (650.0, 300.0))
+  tab.click("Undo")
+  expect curtain_count(tab) == 0
 }
 
 test "an arrow that can't move its curtain is no step, and keeps Redo" {

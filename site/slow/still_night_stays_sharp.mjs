@@ -4,15 +4,7 @@
 import assert from "node:assert/strict";
 import { setTimeout as sleep } from "node:timers/promises";
 import { with_page } from "../test/helpers/chromium.mjs";
-import { draw } from "../test/helpers/keeping.mjs";
-
-const canvas = `document.querySelector("canvas")`;
-const canvas_size = (page) => page.run(`[${canvas}.width, ${canvas}.height]`);
-
-// A checksum of every pixel, and the size.
-const picture = (page) =>
-  page.run(`crypto.subtle.digest("SHA-1", new TextEncoder().encode(${canvas}.toDataURL()))
-    .then((sum) => new Uint32Array(sum).join("-"))`);
+import { canvas_size, draw, picture } from "../test/helpers/watcher.mjs";
 
 // Stills an empty night in this window, and notes the width of each painting from then on.
 async function open_still(page, ...size) {
@@ -58,7 +50,7 @@ const tests = {
       await page.until(`${photo}?.naturalWidth > 0`);
       const size = await page.run(`[${photo}.naturalWidth, ${photo}.naturalHeight]`);
       assert.deepEqual(size, [1280, 800]);
-      await page.run(`document.querySelector("[aria-label='Put away']").click()`);
+      await page.click("[aria-label='Put away']");
     }
   },
 
@@ -85,7 +77,7 @@ const tests = {
 
     // A running night still adapts.
     await page.press("p");
-    await page.until(`${canvas}.width < 800`);
+    await page.until(`document.querySelector("canvas").width < 800`);
   },
 
   async dense_screen(page) {

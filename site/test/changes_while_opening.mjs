@@ -3,8 +3,10 @@
 // any of its steps. A page test can't hold back the browser's storage.
 import assert from "node:assert/strict";
 import { setTimeout as sleep } from "node:timers/promises";
-import { ctrl, shift, sky_key, stored_drawing, with_page } from "./helpers/chromium.mjs";
-import { draw, picker, walk } from "./helpers/keeping.mjs";
+import { ctrl, is_painted, shift, with_page } from "./helpers/chromium.mjs";
+import { sky_key, stored_drawing, walk } from "./helpers/keeping.mjs";
+import { picker } from "./helpers/seeded.mjs";
+import { ask_for_less_motion, draw } from "./helpers/watcher.mjs";
 
 const pick = picker(3);
 
@@ -51,16 +53,8 @@ const changes = {
   delete: (page) => keys(page, "k", "Delete"),
 };
 
-async function reload_with(page, source) {
-  const { identifier } = await page.send("Page.addScriptToEvaluateOnNewDocument", { source });
-  await Promise.all([page.next("Page.loadEventFired"), page.send("Page.reload")]);
-  await page.send("Page.removeScriptToEvaluateOnNewDocument", { identifier });
-  await page.until(`document.querySelector("canvas") !== null`);
-}
-
 await with_page(async (page) => {
-  const features = [{ name: "prefers-reduced-motion", value: "reduce" }];
-  await page.send("Emulation.setEmulatedMedia", { features });
+  await ask_for_less_motion(page);
   await page.reload();
 
   // What local storage may have been left with by a kill.
@@ -76,7 +70,7 @@ await with_page(async (page) => {
   // Reopens the page on an older sky, and lets the backup be read only after `steps`.
   async function reopen_slowly(steps) {
     await sleep(500);
-    await reload_with(page, `${pick(stale_skies)}; (${hold_back_storage})()`);
+    await page.begin_reload(`${pick(stale_skies)}; (${hold_back_storage})()`);
     await steps();
     await page.run("answer()");
     await sleep(1000);
@@ -94,7 +88,7 @@ await with_page(async (page) => {
   console.log("storage that takes too long to wait for");
   let meanwhile;
   await reopen_slowly(async () => {
-    await page.until(`document.querySelector("canvas").width === 800`);
+    await page.until(is_painted);
     for (const name of ["clear", "stroke"]) await changes[name](page);
     assert.equal(await page.curtain_count(), 1);
     meanwhile = await page.run(stored_drawing);
@@ -104,8 +98,7 @@ await with_page(async (page) => {
 
   console.log("no storage");
   await sleep(500);
-  await reload_with(page, `(${refuse_storage})()`);
-  await page.until(`document.querySelector("canvas").width === 800`);
+  await page.reload(`(${refuse_storage})()`);
   await changes.stroke(page);
   assert.equal(await page.curtain_count(), 3);
 });

@@ -4,7 +4,7 @@
 import assert from "node:assert/strict";
 import { setTimeout as sleep } from "node:timers/promises";
 import { ctrl, with_page } from "./helpers/chromium.mjs";
-import { draw } from "./helpers/keeping.mjs";
+import { draw } from "./helpers/watcher.mjs";
 
 // This runs in the page.
 function press_at_first_curtain(key) {
@@ -27,8 +27,7 @@ await with_page(async (page) => {
     await sleep(2500);
     page = await page.kill_and_reopen(async (tab) => {
       await tab.slow_by(6);
-      const source = `(${press_at_first_curtain})("${key}")`;
-      await tab.send("Page.addScriptToEvaluateOnNewDocument", { source });
+      await tab.run_on_each_load(`(${press_at_first_curtain})("${key}")`);
     });
 
     await sleep(5000);

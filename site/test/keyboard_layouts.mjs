@@ -4,25 +4,12 @@
 import assert from "node:assert/strict";
 import { setTimeout as sleep } from "node:timers/promises";
 import { ctrl, shift, with_page } from "./helpers/chromium.mjs";
-
-const send_key = (page, type, key, code, modifiers = 0, timestamp = Date.now() / 1000) =>
-  page.send("Input.dispatchKeyEvent", { type, key, code, modifiers, timestamp });
-
-// The key is down for no time, however slow the machine is, so this always locks the shutter.
-async function tap_key(page, key, code, modifiers) {
-  const now = Date.now() / 1000;
-  for (const type of ["keyDown", "keyUp"]) await send_key(page, type, key, code, modifiers, now);
-}
+import { draw } from "./helpers/watcher.mjs";
 
 const tool = (page) => page.run(`document.querySelector(".tool[aria-pressed=true]").textContent`);
 
 const is_shutter_open = (page) =>
   page.run(`document.querySelector(".shutter").ariaPressed === "true"`);
-
-const click = (page, selector) =>
-  page.run(`document.querySelectorAll("${selector}").forEach((button) => button.click())`);
-
-const exists = (page, selector) => page.run(`document.querySelector("${selector}") !== null`);
 
 // A check that `press` does what a shortcut should, after these US keys have set the scene.
 const after = (keys, has_worked) => async (page, press) => {
@@ -36,8 +23,8 @@ const leaves = (count) => async (page) => (await page.curtain_count()) === count
 
 // A check that something has appeared, which a click then takes away.
 const shows = (selector, button) => async (page) => {
-  const is_shown = await exists(page, selector);
-  if (is_shown) await click(page, button);
+  const is_shown = await page.has(selector);
+  if (is_shown) await page.click(button);
   await page.until(`document.querySelector("${selector}") === null`);
   return is_shown;
 };
@@ -76,29 +63,29 @@ const layouts = [
 
 await with_page(async (page) => {
   // Russian.
-  await page.sweep([150, 280], [650, 280]);
-  await tap_key(page, "я", "KeyZ", ctrl);
+  await draw(page, 280);
+  await page.press("я", ctrl, "KeyZ");
   assert.equal(await page.curtain_count(), 0);
-  await tap_key(page, "Я", "KeyZ", ctrl | shift);
+  await page.press("Я", ctrl | shift, "KeyZ");
   assert.equal(await page.curtain_count(), 1);
-  await tap_key(page, "ц", "KeyW");
+  await page.press("ц", 0, "KeyW");
   assert.equal(await tool(page), "Wind");
-  await send_key(page, "keyDown", "ы", "KeyS");
+  await page.key_down("ы", 0, "KeyS");
   await sleep(1000);
   assert.ok(await is_shutter_open(page));
-  await send_key(page, "keyUp", "ы", "KeyS");
+  await page.key_up("ы", 0, "KeyS");
   assert.ok(!(await is_shutter_open(page)));
   await page.until(`document.querySelector(".latest .caption") !== null`);
 
   // French.
-  await tap_key(page, "d", "KeyD");
-  await tap_key(page, "z", "KeyW");
+  await page.press("d", 0, "KeyD");
+  await page.press("z", 0, "KeyW");
   assert.equal(await tool(page), "Draw");
-  await tap_key(page, "w", "KeyZ");
+  await page.press("w", 0, "KeyZ");
   assert.equal(await tool(page), "Wind");
 
   for (const [i, [letter, modifiers, works]] of shortcuts.entries()) {
-    const works_by = (key, code) => works(page, () => tap_key(page, key, code, modifiers));
+    const works_by = (key, code) => works(page, () => page.press(key, modifiers, code));
     const place = `Key${letter.toUpperCase()}`;
     assert.ok(await works_by(letter, "KeyQ"), `${letter} doesn't work in another place`);
     for (const [name, keys, goes_by_place] of layouts) {

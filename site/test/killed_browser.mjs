@@ -3,8 +3,9 @@
 // change to the sky that's two seconds old has to outlast the browser's being killed.
 import assert from "node:assert/strict";
 import { setTimeout as sleep } from "node:timers/promises";
-import { ctrl, shift, sky_key, stored_drawing, with_page } from "./helpers/chromium.mjs";
-import { draw } from "./helpers/keeping.mjs";
+import { ctrl, shift, with_page } from "./helpers/chromium.mjs";
+import { sky_key, stored_drawing } from "./helpers/keeping.mjs";
+import { draw } from "./helpers/watcher.mjs";
 
 // Every way to change the sky, each with the number of curtains that it leaves. The last two
 // need the steps to have come back too.
@@ -37,12 +38,9 @@ await with_page(async (page) => {
   // So does a curtain's new place, and its new color.
   for (const key of "nk") await page.press(key);
   const unmoved = await page.run(stored_drawing);
-  for (const type of ["keyDown", "keyUp"]) {
-    await page.send("Input.dispatchKeyEvent", { type, key: "ArrowUp", code: "ArrowUp" });
-  }
-
+  await page.press("ArrowUp");
   assert.notEqual(await page.run(stored_drawing), unmoved, "the move didn't work");
-  await page.run(`document.querySelector(".color-violet").click()`);
+  await page.click(".color-violet");
   const shaped = await page.run(stored_drawing);
   assert.ok(shaped.includes("violet"), "the color didn't work");
   await sleep(2000);

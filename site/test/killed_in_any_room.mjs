@@ -4,8 +4,10 @@
 // with it are the nearest.
 import assert from "node:assert/strict";
 import { setTimeout as sleep } from "node:timers/promises";
-import { ctrl, shift, sky_key, stored_drawing, with_page } from "./helpers/chromium.mjs";
-import { draw, fill_album, photo_count, picker, says, walk } from "./helpers/keeping.mjs";
+import { ctrl, shift, with_page } from "./helpers/chromium.mjs";
+import { fill_album, sky_key, stored_drawing, walk } from "./helpers/keeping.mjs";
+import { picker } from "./helpers/seeded.mjs";
+import { draw, photo_count, says } from "./helpers/watcher.mjs";
 
 const pick = picker(7);
 
@@ -29,8 +31,7 @@ async function take_room(free) {
 }
 
 // Whether local storage reached the disk before the kill is luck, so this takes the worst case.
-const lose_local_sky = (tab) =>
-  tab.send("Page.addScriptToEvaluateOnNewDocument", { source: `delete localStorage.${sky_key}` });
+const lose_local_sky = (tab) => tab.run_on_each_load(`delete localStorage.${sky_key}`);
 
 const surprise = (page) => page.press("n");
 const clear = (page) => page.press("c");
@@ -40,14 +41,15 @@ const stroke = (page) => draw(page, pick([140, 220, 300]));
 const longest_stroke = (page) =>
   page.sweep(...[10, 790, 10, 790, 10].map((x, i) => [x, pick([40, 50, 60]) + 60 * i]));
 
-// Picking Draw ends the arrow's move, as letting go of it would.
+// K picks Shape, so this goes back to Draw for the strokes that follow.
 async function nudge(page) {
   for (const key of ["k", "ArrowUp", "d"]) await page.press(key);
 }
 
 async function dismiss_warning(page) {
   await sleep(2000);
-  await page.run(`document.querySelector("[aria-label=Dismiss]").click()`);
+  assert.ok(await says(page, "keep the sky"), "there's no warning to dismiss");
+  await page.click("[aria-label=Dismiss]");
   await page.until(`!document.body.innerText.includes("keep the sky")`);
 }
 

@@ -2,8 +2,9 @@
 // A change to the sky that's two seconds old outlasts a kill, though the album has filled the room.
 import assert from "node:assert/strict";
 import { setTimeout as sleep } from "node:timers/promises";
-import { ctrl, stored_drawing, with_page } from "./helpers/chromium.mjs";
-import { draw, fill_album, photo_count } from "./helpers/keeping.mjs";
+import { ctrl, with_page } from "./helpers/chromium.mjs";
+import { fill_album, stored_drawing } from "./helpers/keeping.mjs";
+import { draw, photo_count } from "./helpers/watcher.mjs";
 
 async function steps(page) {
   await page.press("n");

@@ -4,6 +4,7 @@
 import assert from "node:assert/strict";
 import { setTimeout as sleep } from "node:timers/promises";
 import { with_page } from "./helpers/chromium.mjs";
+import { hold_back_png } from "./helpers/watcher.mjs";
 
 // Tries to reload, and stays if the browser asks.
 async function is_asked_on_leaving(page) {
@@ -16,25 +17,16 @@ async function is_asked_on_leaving(page) {
 }
 
 await with_page(async (page) => {
-  // The PNG now takes as long as this script likes.
-  await page.run(`{
-    const convert = OffscreenCanvas.prototype.convertToBlob;
-    OffscreenCanvas.prototype.convertToBlob = function (options) {
-      const allowed = new Promise((resolve) => (window.finish_png = resolve));
-      return allowed.then(() => convert.call(this, options));
-    };
-  }`);
-
-  const key = { key: "s", code: "KeyS" };
-  await page.send("Input.dispatchKeyEvent", { type: "keyDown", ...key });
+  const png = await hold_back_png(page);
+  await page.key_down("s");
   await page.until(`parseFloat(document.querySelector("[role=timer]")?.textContent) >= 0.1`);
   await sleep(300);
-  await page.send("Input.dispatchKeyEvent", { type: "keyUp", ...key });
-  await page.until(`"finish_png" in window`);
+  await page.key_up("s");
+  await png.begun();
   assert.ok(await is_asked_on_leaving(page), "the photo was lost without a question");
 
   const has_photo = `document.querySelector("[aria-label=Album]")?.textContent === "1"`;
-  await page.run("finish_png()");
+  await png.finish();
   await page.until(has_photo);
   assert.ok(!(await is_asked_on_leaving(page)), "the page asked, though the photo was stored");
   await page.until(has_photo);

@@ -2,8 +2,9 @@
 // When the browser is short of room, the furthest steps go first, and the sky is never refused for
 // their sake. A page test can only refuse every write, so this fills the real storage.
 import assert from "node:assert/strict";
-import { ctrl, shift, sky_key, stored_drawing, with_page } from "./helpers/chromium.mjs";
-import { walk } from "./helpers/keeping.mjs";
+import { ctrl, shift, with_page } from "./helpers/chromium.mjs";
+import { sky_key, stored_drawing, walk } from "./helpers/keeping.mjs";
+import { draw, says } from "./helpers/watcher.mjs";
 
 // Fills the storage, all but this many characters.
 const leave_room = (page, room) =>
@@ -19,10 +20,10 @@ const stored_designs = async (page) => JSON.parse(await page.run(stored_drawing)
 
 async function draw_and_expect_stored(page, y) {
   const before = await stored_designs(page);
-  await page.sweep([150, y], [650, y]);
+  await draw(page, y);
   const after = await stored_designs(page);
   assert.deepEqual(after.slice(0, -1), before, "the sky was refused");
-  assert.ok(!(await page.run(`document.body.innerText.includes("couldn't be saved")`)));
+  assert.ok(!(await says(page, "couldn't be saved")));
 }
 
 await with_page(async (page) => {

@@ -3,8 +3,9 @@
 // came between, on a device of any speed. In a page test, painting never takes any time.
 import assert from "node:assert/strict";
 import { ctrl, with_page } from "./helpers/chromium.mjs";
-import { draw, picker } from "./helpers/keeping.mjs";
+import { picker } from "./helpers/seeded.mjs";
 import { open_still_night } from "./helpers/stepped_clock.mjs";
+import { canvas_size, draw, picture } from "./helpers/watcher.mjs";
 
 const pick = picker(5);
 
@@ -56,7 +57,7 @@ await with_page(async (browser) => {
     async function look() {
       await page.resize(800, 600, density);
       await page.pass(500);
-      return [...(await page.canvas_size()), await page.picture()];
+      return [...(await canvas_size(page)), await picture(page)];
     }
 
     const before = await look();
@@ -70,7 +71,7 @@ await with_page(async (browser) => {
     // A running night still adapts, and keeps what it came to when it's stilled again.
     await page.press("p");
     await page.pass(4500);
-    const adapted = await page.canvas_size();
+    const adapted = await canvas_size(page);
     assert.ok(is_adapted(adapted[0], before[0]));
     await page.press("p");
     assert.deepEqual((await look()).slice(0, 2), adapted);

@@ -4,6 +4,7 @@
 import assert from "node:assert/strict";
 import { ctrl, with_page } from "./helpers/chromium.mjs";
 import { open_still_night } from "./helpers/stepped_clock.mjs";
+import { canvas_size, color_at, draw, has_hem_at, picture } from "./helpers/watcher.mjs";
 
 async function expect_rest(page) {
   await page.pass(1000);
@@ -14,26 +15,24 @@ async function expect_rest(page) {
   assert.ok(frames <= 40, `the page went on asking for frames, ${frames} times`);
 }
 
-const draw_a = (page) => page.sweep([150, 300], [650, 300]);
-
-async function open_resting_on_a(browser) {
+async function open_resting_curtain(browser) {
   const page = await open_still_night(browser);
-  await draw_a(page);
+  await draw(page, 300);
   await expect_rest(page);
   return page;
 }
 
 // Gives the picture that's showing after this long.
-const picture_after = (page, milliseconds) => page.pass(milliseconds).then(page.picture);
+const picture_after = (page, milliseconds) => page.pass(milliseconds).then(() => picture(page));
 
 const tests = {
   async "a line is hung, and the page rests"(browser) {
-    const page = await open_resting_on_a(browser);
-    assert.ok(await page.has_hem_at(400, 300));
+    const page = await open_resting_curtain(browser);
+    assert.ok(await has_hem_at(page, 400, 300));
   },
 
   async "the dotted line, the mark, the panel and the dialogs need no painting"(browser) {
-    const page = await open_resting_on_a(browser);
+    const page = await open_resting_curtain(browser);
     const press = (key) => page.press(key).then(() => page.pass(500));
     const { paints } = await page.count(async () => {
       await press("w");
@@ -61,15 +60,15 @@ const tests = {
   },
 
   async "a line that's being drawn shines at once, and rests while it's held"(browser) {
-    const page = await open_resting_on_a(browser);
-    const a_alone = await page.picture();
+    const page = await open_resting_curtain(browser);
+    const before = await picture(page);
     await page.mouse("mousePressed", [200, 150]);
     await page.mouse("mouseMoved", [600, 200]);
     await page.pass(100);
-    assert.ok(await page.has_hem_at(400, 175));
+    assert.ok(await has_hem_at(page, 400, 175));
     await expect_rest(page);
     await page.press("Escape");
-    assert.equal(await picture_after(page, 100), a_alone);
+    assert.equal(await picture_after(page, 100), before);
     await expect_rest(page);
     await page.mouse("mouseReleased", [600, 200]);
   },
@@ -78,7 +77,7 @@ const tests = {
     const curls = [];
     for (const pause of [100, 60_000]) {
       const page = await open_still_night(browser);
-      await draw_a(page);
+      await draw(page, 300);
       const calm = await picture_after(page, pause);
       await page.press("w");
       await page.sweep([300, 300], [400, 300]);
@@ -93,14 +92,14 @@ const tests = {
 
   async "a color, Undo and another tab's Clear each show in the next frame"(browser) {
     const page = await open_still_night(browser);
-    const empty = await page.picture();
-    await draw_a(page);
+    const empty = await picture(page);
+    await draw(page, 300);
     await page.press("k");
     await expect_rest(page);
-    const classic = await page.picture();
+    const classic = await picture(page);
     await page.click(".color-crimson");
     await page.pass(100);
-    const { red, green } = await page.color_at(400, 290);
+    const { red, green } = await color_at(page, 400, 290);
     assert.ok(red > green);
     await expect_rest(page);
     await page.press("z", ctrl);
@@ -116,19 +115,19 @@ const tests = {
   },
 
   async "a wider window is filled unstretched in the next frame"(browser) {
-    const page = await open_resting_on_a(browser);
+    const page = await open_resting_curtain(browser);
     await page.resize(1000, 600);
     await page.pass(100);
-    assert.deepEqual(await page.canvas_size(), [1000, 600]);
+    assert.deepEqual(await canvas_size(page), [1000, 600]);
     for (const x of [230, 310, 500, 690, 770]) {
-      assert.equal(await page.has_hem_at(x, 300), 250 < x && x < 750);
+      assert.equal(await has_hem_at(page, x, 300), 250 < x && x < 750);
     }
 
     await expect_rest(page);
   },
 
   async "a new density shows in the next frame, or soon if it isn't announced"(browser) {
-    const page = await open_resting_on_a(browser);
+    const page = await open_resting_curtain(browser);
     for (const [density, is_announced] of [[1.1, true], [1.25, true], [1, false]]) {
       await page.resize(800, 600, density);
 
@@ -136,16 +135,16 @@ const tests = {
       const media = density === 1.1 ? "screen" : "";
       if (is_announced) await page.send("Emulation.setEmulatedMedia", { media });
       await page.pass(is_announced ? 100 : 400);
-      assert.deepEqual(await page.canvas_size(), [800 * density, 600 * density].map(Math.round));
+      assert.deepEqual(await canvas_size(page), [800 * density, 600 * density].map(Math.round));
       await expect_rest(page);
     }
   },
 
   async "a resting sky keeps its sharpness, though its window has room for more"(browser) {
-    const page = await open_resting_on_a(browser);
+    const page = await open_resting_curtain(browser);
     await page.resize(800, 600, 2);
     await expect_rest(page);
-    const before = await page.picture();
+    const before = await picture(page);
 
     // Each of these wakes the page, to find that there's nothing to paint.
     for (let i = 0; i < 50; i++) {
@@ -153,14 +152,14 @@ const tests = {
       await page.pass(100);
     }
 
-    assert.equal(await page.picture(), before);
+    assert.equal(await picture(page), before);
   },
 
   async "a canvas that the browser has wiped is painted again in the next frame"(browser) {
-    const page = await open_resting_on_a(browser);
-    const before = await page.picture();
+    const page = await open_resting_curtain(browser);
+    const before = await picture(page);
     await page.run(`document.querySelector("canvas").getContext("2d").reset()`);
-    assert.notEqual(await page.picture(), before);
+    assert.notEqual(await picture(page), before);
     await page.run(`document.querySelector("canvas").dispatchEvent(new Event("contextrestored"))`);
     assert.equal(await picture_after(page, 100), before);
     await expect_rest(page);
@@ -169,14 +168,14 @@ const tests = {
   async "a night that's set going carries on from where it was stilled"(browser) {
     const pictures = [];
     for (const pause of [0, 2000, 60_000]) {
-      const page = await open_resting_on_a(browser);
+      const page = await open_resting_curtain(browser);
       await page.press("p");
       const stilled = await picture_after(page, 500);
       await page.press("p");
       assert.equal(await picture_after(page, pause), stilled);
       await page.press("p");
       assert.equal((await page.count(() => page.pass(1000))).paints, 10);
-      pictures.push(await page.picture());
+      pictures.push(await picture(page));
       assert.notEqual(pictures.at(-1), stilled);
     }
 
@@ -184,7 +183,7 @@ const tests = {
   },
 
   async "an exposure of a resting sky has its full length, and needs no painting"(browser) {
-    const page = await open_resting_on_a(browser);
+    const page = await open_resting_curtain(browser);
     const { paints } = await page.count(async () => {
       await page.click("[aria-label=Shutter]");
       await page.pass(5000);
@@ -200,10 +199,10 @@ const tests = {
   },
 
   async "a first visit with less motion opens on an aurora, at rest"(browser) {
-    const empty = await (await open_still_night(browser)).picture();
+    const empty = await picture(await open_still_night(browser));
     const page = await open_still_night(browser, { is_first_visit: true });
     assert.ok((await page.curtain_count()) > 0);
-    assert.notEqual(await page.picture(), empty);
+    assert.notEqual(await picture(page), empty);
     await expect_rest(page);
   },
 };

@@ -8,11 +8,7 @@ import os from "node:os";
 import path from "node:path";
 import { setTimeout as sleep } from "node:timers/promises";
 
-const is_painted = `document.querySelector("canvas")?.width === 800`;
-
-// The key of the sky in local storage, and an expression for its drawing, which is the first line.
-export const sky_key = "history";
-export const stored_drawing = `localStorage["${sky_key}"].split("\\n")[0]`;
+export const is_painted = `document.querySelector("canvas")?.width === 800`;
 
 // The modifiers of a key.
 export const [ctrl, shift] = [2, 8];
@@ -46,16 +42,21 @@ async function visit(address, profile, { room, prepare }) {
   const page = await open_tab(browser);
   const { origin } = new URL(address);
   await page.send("Storage.overrideQuotaForOrigin", { origin, quotaSize: room });
-  await page.send("Page.addScriptToEvaluateOnNewDocument", {
-    source: `localStorage.drawing ??= '{"hems":[]}'`,
-  });
-
+  await page.run_on_each_load(`localStorage.drawing ??= '{"hems":[]}'`);
   await prepare?.(page);
   await page.send("Page.navigate", { url: address });
   await page.until(is_painted);
 
-  async function reload() {
+  // Loads the page again, with `source` run before its own code. Its sky may not be open yet.
+  async function begin_reload(source = "") {
+    const { identifier } = await page.run_on_each_load(source);
     await Promise.all([page.next("Page.loadEventFired"), page.send("Page.reload")]);
+    await page.send("Page.removeScriptToEvaluateOnNewDocument", { identifier });
+    await page.until(`document.querySelector("canvas") !== null`);
+  }
+
+  async function reload(source) {
+    await begin_reload(source);
     await page.until(is_painted);
   }
 
@@ -74,7 +75,7 @@ async function visit(address, profile, { room, prepare }) {
     return other;
   }
 
-  return { ...page, reload, kill_and_reopen, open_another_tab };
+  return { ...page, begin_reload, reload, kill_and_reopen, open_another_tab };
 }
 
 async function serve(folder) {
@@ -156,6 +157,17 @@ async function open_tab(browser, options = {}) {
     while (!(await run(condition))) await sleep(50);
   }
 
+  const run_on_each_load = (source) => send("Page.addScriptToEvaluateOnNewDocument", { source });
+  const has = (selector) => run(`document.querySelector("${selector}") !== null`);
+
+  // Clicks the first such element, once there is one. With `text`, it has to say just that.
+  async function click(selector, text) {
+    const is_wanted = text ? `it.textContent.trim() === "${text}"` : "true";
+    const element = `[...document.querySelectorAll("${selector}")].find((it) => ${is_wanted})`;
+    await until(`${element} !== undefined`);
+    await run(`${element}.click()`);
+  }
+
   const mouse = (type, [x, y]) =>
     send("Input.dispatchMouseEvent", { type, x, y, button: "left", clickCount: 1 });
 
@@ -166,14 +178,23 @@ async function open_tab(browser, options = {}) {
     await mouse("mouseReleased", places.at(-1));
   }
 
-  const press = (key, modifiers = 0) =>
-    send("Input.dispatchKeyEvent", { type: "keyDown", key, modifiers });
+  // `code` is the key's place on the keyboard.
+  const key_event = (type) => (key, modifiers = 0, code = usual_place(key), timestamp) =>
+    send("Input.dispatchKeyEvent", { type, key, modifiers, code, timestamp });
+
+  const [key_down, key_up] = [key_event("keyDown"), key_event("keyUp")];
+
+  // The key is down for no time, however slow the machine is, so S always locks the shutter.
+  async function press(key, modifiers, code) {
+    const now = Date.now() / 1000;
+    await key_down(key, modifiers, code, now);
+    await key_up(key, modifiers, code, now);
+  }
 
   async function hold_shutter(milliseconds) {
-    const key = { key: "s", code: "KeyS" };
-    await send("Input.dispatchKeyEvent", { type: "keyDown", ...key });
+    await key_down("s");
     await sleep(milliseconds);
-    await send("Input.dispatchKeyEvent", { type: "keyUp", ...key });
+    await key_up("s");
   }
 
   const slow_by = (rate) => send("Emulation.setCPUThrottlingRate", { rate });
@@ -186,6 +207,12 @@ async function open_tab(browser, options = {}) {
 
   await send("Page.enable");
   await resize(800, 600);
-  const inputs = { mouse, sweep, press, hold_shutter };
-  return { send, next, run, until, ...inputs, slow_by, resize, curtain_count };
+  const protocol = { send, next, run, run_on_each_load, until };
+  const inputs = { click, mouse, sweep, key_down, key_up, press, hold_shutter };
+  return { ...protocol, ...inputs, slow_by, resize, has, curtain_count };
+}
+
+// Where a letter, or a key with a name such as "ArrowUp", is on a US keyboard.
+function usual_place(key) {
+  return /^[a-z]$/i.test(key) ? `Key${key.toUpperCase()}` : key;
 }

@@ -1,18 +1,10 @@
-// What the tests of the browser's storage do and look at.
+// What the scripts that test the browser's storage do and look at.
 import { setTimeout as sleep } from "node:timers/promises";
-import { stored_drawing } from "./chromium.mjs";
+import { photo_count, says } from "./watcher.mjs";
 
-export const draw = (page, y) => page.sweep([150, y], [650, y]);
-
-// Gives a function that picks an item, the same ones in every run.
-export function picker(seed) {
-  return (items) => items[(seed = (seed * 48271) % 2147483647) % items.length];
-}
-
-export const photo_count = (page) =>
-  page.run(`Number(document.querySelector("[aria-label=Album]").textContent)`);
-
-export const says = (page, words) => page.run(`document.body.innerText.includes("${words}")`);
+// The key of the sky in local storage, and an expression for its drawing, which is the first line.
+export const sky_key = "history";
+export const stored_drawing = `localStorage["${sky_key}"].split("\\n")[0]`;
 
 // Takes photos until one is refused, and gives how many were kept.
 export async function fill_album(page) {

@@ -1,4 +1,5 @@
 // Puts the page on a clock that a script moves, at 10 frames a second, and counts its painting.
+import { ask_for_less_motion } from "./watcher.mjs";
 
 // This runs in the page.
 function take_over_clock() {
@@ -44,26 +45,16 @@ function take_over_clock() {
       await next_turn();
     }
   };
-
-  window.read_canvas = (x, y, width, height) => {
-    const canvas = document.querySelector("canvas");
-    const pen = canvas.getContext("2d");
-    return pen.getImageData(x, y, width ?? canvas.width, height ?? canvas.height).data;
-  };
 }
 
 // Loads the page afresh, still at the night's first moment. Its sky is empty, unless it's a first
 // visit.
 export async function open_still_night(page, { is_first_visit = false } = {}) {
-  const features = [{ name: "prefers-reduced-motion", value: "reduce" }];
-  await page.send("Emulation.setEmulatedMedia", { features });
+  await ask_for_less_motion(page);
   await page.resize(800, 600);
   const origin = await page.run("location.origin");
   await page.send("Storage.clearDataForOrigin", { origin, storageTypes: "all" });
-  const source = is_first_visit ? "delete localStorage.drawing" : "";
-  const { identifier } = await page.send("Page.addScriptToEvaluateOnNewDocument", { source });
-  await page.reload();
-  await page.send("Page.removeScriptToEvaluateOnNewDocument", { identifier });
+  await page.reload(is_first_visit ? "delete localStorage.drawing" : "");
   await page.run(`(${take_over_clock})()`);
   const pass = (milliseconds) => page.run(`pass(${milliseconds})`);
   await pass(1000);
@@ -75,26 +66,5 @@ export async function open_still_night(page, { is_first_visit = false } = {}) {
     return page.run("counts");
   }
 
-  // A checksum of every pixel.
-  const picture = () =>
-    page.run(`crypto.subtle.digest("SHA-1", read_canvas(0, 0))
-      .then((sum) => new Uint32Array(sum).join("-"))`);
-
-  async function color_at(x, y) {
-    const [red, green, blue] = await page.run(`[...read_canvas(${x}, ${y}, 1, 1)]`);
-    return { red, green, blue };
-  }
-
-  // Whether a hem hangs here, with green just above it and much less below.
-  async function has_hem_at(x, y) {
-    const [above, below] = [await color_at(x, y - 6), await color_at(x, y + 8)];
-    return above.green > Math.max(100, above.red + 30, above.blue + 25, below.green + 40);
-  }
-
-  const canvas_size = () =>
-    page.run(`(({ width, height }) => [width, height])(document.querySelector("canvas"))`);
-
-  const has = (selector) => page.run(`document.querySelector("${selector}") !== null`);
-  const click = (selector) => page.run(`document.querySelector("${selector}").click()`);
-  return { ...page, pass, count, picture, canvas_size, color_at, has_hem_at, has, click };
+  return { ...page, pass, count };
 }

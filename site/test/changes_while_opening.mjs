@@ -4,28 +4,13 @@
 import assert from "node:assert/strict";
 import { setTimeout as sleep } from "node:timers/promises";
 import { ctrl, is_painted, shift, with_page } from "./helpers/chromium.mjs";
-import { sky_key, stored_drawing, walk } from "./helpers/keeping.mjs";
+import { hold_back_storage, sky_key, stored_drawing, walk } from "./helpers/keeping.mjs";
 import { picker } from "./helpers/seeded.mjs";
 import { ask_for_less_motion, draw } from "./helpers/watcher.mjs";
 
 const pick = picker(3);
 
-// These two run in the page. The first keeps IndexedDB from answering until `answer` is called.
-function hold_back_storage() {
-  const allowed = new Promise((resolve) => (window.answer = resolve));
-  const open = indexedDB.open.bind(indexedDB);
-  indexedDB.open = (...parts) => {
-    const request = open(...parts);
-    const hold = (event) => {
-      event.stopImmediatePropagation();
-      allowed.then(() => request.dispatchEvent(new Event("success")));
-    };
-
-    request.addEventListener("success", hold, { once: true });
-    return request;
-  };
-}
-
+// This runs in the page.
 function refuse_storage() {
   const refuse = () => {
     throw new DOMException("Site data is blocked.", "SecurityError");

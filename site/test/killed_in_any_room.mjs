@@ -5,7 +5,7 @@
 import assert from "node:assert/strict";
 import { setTimeout as sleep } from "node:timers/promises";
 import { ctrl, shift, with_page } from "./helpers/chromium.mjs";
-import { fill_album, sky_key, stored_drawing, walk } from "./helpers/keeping.mjs";
+import { fill_album, lose_local_sky, stored_drawing, walk } from "./helpers/keeping.mjs";
 import { picker } from "./helpers/seeded.mjs";
 import { draw, photo_count, says } from "./helpers/watcher.mjs";
 
@@ -29,9 +29,6 @@ async function take_room(free) {
   for (let size = 1 << 22; size >= 1; size /= 2) await put(crypto.randomUUID(), size);
   await edit((files) => files.delete("gap"));
 }
-
-// Whether local storage reached the disk before the kill is luck, so this takes the worst case.
-const lose_local_sky = (tab) => tab.run_on_each_load(`delete localStorage.${sky_key}`);
 
 const surprise = (page) => page.press("n");
 const clear = (page) => page.press("c");

@@ -6,6 +6,25 @@ import { photo_count, says } from "./watcher.mjs";
 export const sky_key = "history";
 export const stored_drawing = `localStorage["${sky_key}"].split("\\n")[0]`;
 
+// This runs in the page. It keeps IndexedDB from answering until `answer` is called.
+export function hold_back_storage() {
+  const allowed = new Promise((resolve) => (window.answer = resolve));
+  const open = indexedDB.open.bind(indexedDB);
+  indexedDB.open = (...parts) => {
+    const request = open(...parts);
+    const hold = (event) => {
+      event.stopImmediatePropagation();
+      allowed.then(() => request.dispatchEvent(new Event("success")));
+    };
+
+    request.addEventListener("success", hold, { once: true });
+    return request;
+  };
+}
+
+// Whether local storage reached the disk before the kill is luck, so this takes the worst case.
+export const lose_local_sky = (tab) => tab.run_on_each_load(`delete localStorage.${sky_key}`);
+
 // Takes photos until one is refused, and gives how many were kept.
 export async function fill_album(page) {
   for (let kept = await photo_count(page); ; kept++) {

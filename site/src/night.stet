@@ -7,10 +7,10 @@ import ./rules/edition { Edition }
 import ./rules/forms { Form }
 import ./rules/gust { Flick }
 import ./rules/hem { Hem, Point, Spot }
-import ./rules/history { Composition, History, most_curtains }
+import ./rules/history { Composition, History }
 import ./rules/history_text
-import ./rules/old_sky { Drawing }
-import ./rules/sky { Sky }
+import ./rules/old_sky { DrawingV1 }
+import ./rules/sky { Sky, most_curtains }
 import ./shaping
 
 const opening_seed = 9
@@ -48,7 +48,7 @@ live inherited_history = storage.slot(
 
 live inherited_drawing = storage.slot(
   "drawing",
-  Drawing {},
+  DrawingV1 {},
   on.outside_change: if @saved.found is none { take_up_saved() },
 )
 
@@ -118,7 +118,7 @@ fn stored_edition() -> Edition? {
 
 fn inherited() -> History? {
   if history_text.read(@inherited_curtains.value) is some(found) { return found }
-  if old_sky.read(@inherited_history.value) is some(found) { return found }
+  if old_sky.read_v2(@inherited_history.value) is some(found) { return found }
   history_from((try @inherited_drawing.found).hems)
 }
 

@@ -4,7 +4,7 @@
 // with a spare file while something else is being stored.
 import browser
 import ./rules/hem { most_points }
-import ./rules/history { most_curtains }
+import ./rules/sky { most_curtains }
 
 // A point takes up to 24 bytes, and the rest is for the settings and the browser's own records.
 const largest_sky = most_curtains * most_points * 26

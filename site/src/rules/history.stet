@@ -2,9 +2,7 @@
 import json { Json }
 import ./design { Design, designs_for }
 import ./hem { Hem }
-
-// More than this would be slow to paint, and would add up to a white sky.
-pub const most_curtains = 12
+import ./sky { most_curtains }
 
 const most_steps = 100
 

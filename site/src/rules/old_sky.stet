@@ -1,29 +1,31 @@
-// Skies as earlier versions of the page stored them, when a curtain was no more than its hem.
+// Skies as the first two versions of the page stored them, when a curtain was no more than its hem.
+// Version 1 stored a drawing alone, and version 2 added its steps.
 import json { Json }
 import ./design { Id, designs_for }
 import ./hem { Hem }
-import ./history { Composition, History, Step, most_curtains }
+import ./history { Composition, History, Step }
 import ./history_text { PlacedStep }
+import ./sky { most_curtains }
 
-pub data Drawing { hems: List<Hem> = [] } where hems.size <= most_curtains
-pub Drawing is Json
+pub data DrawingV1 { hems: List<Hem> = [] } where hems.size <= most_curtains
+pub DrawingV1 is Json
 
-data OldStep { front: Size, middle: List<Hem>, back: Size }
-OldStep is Json
+data StepV2 { front: Size, middle: List<Hem>, back: Size }
+StepV2 is Json
 
-data Line { place: Int, step: OldStep }
-Line is Json { is_saved = true }
+data PlacedStepV2 { place: Int, step: StepV2 }
+PlacedStepV2 is Json { is_saved = true }
 
 // The text is laid out as history_text's is.
-pub fn read(text: Str) -> History? {
+pub fn read_v2(text: Str) -> History? {
   (first, rest) = text.cut('\n')
-  hems = (try json.try_decode<Drawing>(first)).hems
+  hems = (try json.try_decode<DrawingV1>(first)).hems
 
-  // Those versions' steps only hung curtains and took them down, so each hem is another curtain.
+  // That version's steps only hung curtains and took them down, so each hem is another curtain.
   var taken = Set<Id>(), lines = List<PlacedStep>()
   drawing = Composition { designs: designs_for(hems, edit taken) }
   for part in (rest else "").lines() {
-    Line { place, step } = json.try_decode<Line>(part) else continue
+    PlacedStepV2 { place, step } = json.try_decode<PlacedStepV2>(part) else continue
     middle = designs_for(step.middle, edit taken)
     lines.push(PlacedStep { place, step: Step { front: step.front, middle, back: step.back } })
   }

@@ -5,7 +5,7 @@ fn heights(history: History) -> List<Int> {
 }
 
 test "an old sky's steps work, and a curtain keeps its id along them" {
-  var history = read(old_history()) else panic("it wasn't read")
+  var history = read_v2(old_history()) else panic("it wasn't read")
   kept = copy history.drawing.designs[0]
   expect heights(history) == [3137]
   expect history.undo() and heights(history) == [7059, 3137] and history.drawing.designs[1] == kept
@@ -15,6 +15,6 @@ test "an old sky's steps work, and a curtain keeps its id along them" {
 }
 
 test "an old sky opens without the steps that can't be read" {
-  history = read(old_history().replace(`"place":-1`, "junk")) else panic("it wasn't read")
+  history = read_v2(old_history().replace(`"place":-1`, "junk")) else panic("it wasn't read")
   expect heights(history) == [3137] and not history.can_undo() and history.can_redo()
 }

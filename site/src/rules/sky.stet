@@ -4,6 +4,9 @@ import ./design { Design, Id, Precedence }
 import ./gust { Flick, Gust }
 import ./hem { Spot }
 
+// More than this would be slow to paint, and would add up to a white sky.
+pub const most_curtains = 12
+
 pub data Sky { curtains: List<Curtain> = [] }
 
 pub fn Sky.designs(self) -> List<Design> { @curtains.map(curtain => curtain.design) }

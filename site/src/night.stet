@@ -3,11 +3,12 @@ import storage
 import widgets/toasts
 import ./backup
 import ./rules/design { Design, Id }
+import ./rules/drawing { Drawing }
 import ./rules/edition { Edition }
 import ./rules/forms { Form }
 import ./rules/gust { Flick }
 import ./rules/hem { Hem, Point, Spot }
-import ./rules/history { Composition, History }
+import ./rules/history { History }
 import ./rules/history_text
 import ./rules/old_sky { DrawingV1 }
 import ./rules/sky { Sky, most_curtains }
@@ -123,7 +124,7 @@ fn inherited() -> History? {
 }
 
 fn history_from(hems: [Hem]) -> History {
-  History { drawing: Composition { designs: Composition {}.newcomers(hems) } }
+  History { drawing: Drawing { designs: Drawing {}.newcomers(hems) } }
 }
 
 fn take_up_saved() {
@@ -207,7 +208,7 @@ fn put(latest: Edition) -> Bool {
 
 // Makes a change that can be undone.
 fn redraw(designs: [Design]) {
-  if @is_open and @edition.history.change(Composition { designs }) { show_and_save() }
+  if @is_open and @edition.history.change(Drawing { designs }) { show_and_save() }
 }
 
 // Whether there's room for another curtain. If there isn't, this says so.

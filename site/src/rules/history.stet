@@ -1,26 +1,17 @@
-// What the watcher has drawn, and the steps by which Undo and Redo go from it to other drawings.
+// A drawing, and the steps by which Undo and Redo go from it to other drawings.
 import json { Json }
-import ./design { Design, designs_for }
-import ./hem { Hem }
+import ./design { Design }
+import ./drawing { Drawing }
 import ./sky { most_curtains }
 
 const most_steps = 100
-
-pub data Composition { designs: List<Design> = [] } where designs.size <= most_curtains
-pub Composition is Json { is_saved = true }
-
-// New curtains on these lines, which can't be taken for any in this drawing.
-pub fn Composition.newcomers(self, hems: [Hem]) -> List<Design> {
-  var taken = Set.of(@designs.map(design => design.id))
-  designs_for(hems, edit taken)
-}
 
 // The way from one drawing to another. It keeps `front` curtains at the start and `back` at the
 // end, and has `middle` between them. A hundred whole drawings wouldn't fit in a browser's storage.
 pub data Step { front: Size, middle: List<Design>, back: Size }
 pub Step is Json
 
-fn Step.between(from: Composition, to: Composition) -> Step {
+fn Step.between(from: Drawing, to: Drawing) -> Step {
   claim result.taken_from(from) == to
 
   (before, after) = (from.designs, to.designs)
@@ -35,38 +26,34 @@ fn Step.between(from: Composition, to: Composition) -> Step {
 }
 
 // This is none for a step that can't have been made from that drawing, as a damaged one may be.
-pub fn Step.taken_from(self, from: Composition) -> Composition? {
+pub fn Step.taken_from(self, from: Drawing) -> Drawing? {
   size = from.designs.size
   if @front + @back > size or @front + @middle.size + @back > most_curtains { return none }
-  Composition { designs: from.designs[..@front] + @middle + from.designs[size - @back..] }
+  Drawing { designs: from.designs[..@front] + @middle + from.designs[size - @back..] }
 }
 
 // Each list has its nearest step first.
-pub data History {
-  drawing: Composition = Composition {},
-  undos: List<Step> = [],
-  redos: List<Step> = [],
-}
+pub data History { drawing: Drawing = Drawing {}, undos: List<Step> = [], redos: List<Step> = [] }
 
 pub History is Json
 
 // The drawings that these steps lead to, one after another.
-spec fn along(steps: [Step], from: Composition) -> [Composition] {
+spec fn along(steps: [Step], from: Drawing) -> [Drawing] {
   step = steps.first() else return []
   next = step.taken_from(from) else return []
   [next] + along(steps[1..], next)
 }
 
-pub spec fn History.past(self) -> [Composition] { along(@undos, @drawing) }
+pub spec fn History.past(self) -> [Drawing] { along(@undos, @drawing) }
 
-pub spec fn History.future(self) -> [Composition] { along(@redos, @drawing) }
+pub spec fn History.future(self) -> [Drawing] { along(@redos, @drawing) }
 
-spec fn first_few(drawings: [Composition], count: Int) -> [Composition] {
+spec fn first_few(drawings: [Drawing], count: Int) -> [Drawing] {
   drawings[..min(count, drawings.size)]
 }
 
 // Dropping the furthest steps drops only the furthest drawings.
-proof fn along_fewer(steps: [Step], from: Composition, count: Size) {
+proof fn along_fewer(steps: [Step], from: Drawing, count: Size) {
   claim along(steps[..min(count, steps.size)], from) == first_few(along(steps, from), count)
 
   if count > 0 and steps.size > 0 and steps[0].taken_from(from) is some(next) {
@@ -86,12 +73,10 @@ pub fn History.can_redo(self) -> Bool {
   next_along(@redos, @drawing) is not none
 }
 
-fn next_along(steps: [Step], from: Composition) -> Composition? {
-  (try steps.first()).taken_from(from)
-}
+fn next_along(steps: [Step], from: Drawing) -> Drawing? { (try steps.first()).taken_from(from) }
 
 // Returns false if that's the drawing already.
-pub fn History.change(edit self, to: Composition) -> Bool {
+pub fn History.change(edit self, to: Drawing) -> Bool {
   claim @drawing == to and result == (to != old @drawing)
   claim if result { @past() == first_few([old @drawing] + old @past(), 100) }
   claim if result { @future().is_empty() } else { identical(self, old self) }

@@ -5,7 +5,7 @@ type Lines = List<Line> where it.size <= most_curtains
 type Move = change(Lines) | undo | redo
 
 test "a history agrees with a plain list of drawings" (moves: List<Move>) {
-  var history = History {}, drawings: List<Composition> = [Composition {}], now = 0
+  var history = History {}, drawings: List<Drawing> = [Drawing {}], now = 0
   for move in moves {
     match move {
       :change(lines) => {

@@ -1,7 +1,8 @@
 // A history as it's stored. The first line is the drawing, and each of the others is a step, so
 // that no damage to a step can spoil the drawing.
 import json { Json }
-import ./history { Composition, History, Step }
+import ./drawing { Drawing }
+import ./history { History, Step }
 
 // `place` is -1 for Undo's nearest step, -2 for its next and so on, and counts up from 1 for
 // Redo's.
@@ -17,12 +18,12 @@ pub fn write(history: History) -> Text {
 
 pub fn read(text: Str) -> History? {
   (first, rest) = text.cut('\n')
-  drawing = try json.try_decode<Composition>(first)
+  drawing = try json.try_decode<Drawing>(first)
   assemble(drawing, (rest else "").lines().filter_map(part => json.try_decode<PlacedStep>(part)))
 }
 
 // A step starts where the one before it ends, so those beyond a lost one are dropped with it.
-pub fn assemble(take drawing: Composition, take lines: List<PlacedStep>) -> History {
+pub fn assemble(take drawing: Drawing, take lines: List<PlacedStep>) -> History {
   var history = History { drawing }
   for line in take lines {
     PlacedStep { place, step } = take line

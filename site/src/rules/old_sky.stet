@@ -2,8 +2,9 @@
 // Version 1 stored a drawing alone, and version 2 added its steps.
 import json { Json }
 import ./design { Id, designs_for }
+import ./drawing { Drawing }
 import ./hem { Hem }
-import ./history { Composition, History, Step }
+import ./history { History, Step }
 import ./history_text { PlacedStep }
 import ./sky { most_curtains }
 
@@ -23,7 +24,7 @@ pub fn read_v2(text: Str) -> History? {
 
   // That version's steps only hung curtains and took them down, so each hem is another curtain.
   var taken = Set<Id>(), lines = List<PlacedStep>()
-  drawing = Composition { designs: designs_for(hems, edit taken) }
+  drawing = Drawing { designs: designs_for(hems, edit taken) }
   for part in (rest else "").lines() {
     PlacedStepV2 { place, step } = json.try_decode<PlacedStepV2>(part) else continue
     middle = designs_for(step.middle, edit taken)

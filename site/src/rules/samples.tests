@@ -2,8 +2,8 @@
 import json
 import ./curtain { Curtain }
 import ./design { Design }
+import ./drawing { Drawing }
 import ./hem { Hem, Point, Stroke }
-import ./history { Composition }
 import ./look { Look }
 
 pub fn hem_through(corners: [(Int, Int)]) -> Hem {
@@ -21,8 +21,8 @@ pub fn curtain_with(look: Look, hem: Hem) -> Curtain {
 }
 
 // A drawing with a short hem at each of these heights.
-pub fn drawing_of(heights: [Int]) -> Composition {
-  Composition { designs: heights.map(y => Design(hem_through([(0, y), (500, y)]))) }
+pub fn drawing_of(heights: [Int]) -> Drawing {
+  Drawing { designs: heights.map(y => Design(hem_through([(0, y), (500, y)]))) }
 }
 
 // A level line, as the page used to store it.

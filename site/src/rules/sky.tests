@@ -1,10 +1,10 @@
+import ./drawing { Drawing }
 import ./gust { lifetime }
 import ./hem { Hem, Point }
-import ./history { Composition }
 import ./look { Look }
 import ./samples { hem_through, level_hem }
 
-fn designs_of(hems: [Hem]) -> List<Design> { Composition {}.newcomers(hems) }
+fn designs_of(hems: [Hem]) -> List<Design> { Drawing {}.newcomers(hems) }
 
 fn sky_of(hems: [Hem]) -> Sky {
   var sky = Sky {}

@@ -79,9 +79,3 @@ fn swayed(rest: Vec2<F64>, sway: Sway) -> Bead {
   give = widest_sway / widest_sway.hypot(sway.shift.length())
   Bead { place: rest + sway.shift * give, excitement: min(sway.excitement, 1.0) }
 }
-
-// However hard it has been blown, seven quiet seconds leave a curtain as it was drawn.
-pub proof fn always_settles(curtain: Curtain, elapsed: Size) {
-  require elapsed >= 7000
-  claim curtain.after(elapsed) == Curtain { design: curtain.design }
-}

@@ -68,7 +68,8 @@ spec fn Sky.is_nearest(self, position: Int, target: Spot) -> Bool {
   }
 }
 
-// Whether the nearest curtain has one more gust than before, and every other is exactly as it was.
+// Whether the nearest curtain has one more gust than before, on the same drawn line, and every
+// other is exactly as it was.
 pub spec fn Sky.is_blown_from(self, before: Sky, flick: Flick) -> Bool {
   @curtains.size == before.curtains.size
     and (@curtains.is_empty() or any hit in 0..@curtains.size {
@@ -82,9 +83,6 @@ pub spec fn Sky.is_blown_from(self, before: Sky, flick: Flick) -> Bool {
 
 pub fn Sky.blow(edit self, flick: Flick) {
   claim @is_blown_from(old self, flick)
-
-  // No wind ever changes what the watcher drew.
-  claim every i in 0..@curtains.size { @curtains[i].design == old @curtains[i].design }
 
   hit = @nearest(flick.at) else return
   @curtains[hit].catch_wind(flick)

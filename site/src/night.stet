@@ -1,7 +1,7 @@
 // The sky that the page shows, and the ways in which it changes.
-import storage
 import widgets/toasts
 import ./backup
+import ./keeping/local_copy { local_copy }
 import ./rules/design { Design, Id }
 import ./rules/drawing { Drawing }
 import ./rules/edition { Edition }
@@ -9,49 +9,14 @@ import ./rules/forms { Form }
 import ./rules/gust { Flick }
 import ./rules/hem { Hem, Point, Spot }
 import ./rules/history { History }
-import ./rules/history_text
-import ./rules/old_sky { DrawingV1 }
 import ./rules/sky { Sky, most_curtains }
 import ./shaping
 
 const opening_seed = 9
-const saved_key = "history"
 
 // A killed browser may lose what's here, and the backup then brings it back. So nothing is saved
 // until the watcher changes the sky.
-live saved = storage.slot(
-  saved_key,
-  Edition {},
-  from_text: edition.read,
-  to_text: edition.write,
-  on.outside_change: take_up_saved(),
-)
-
-// Where earlier versions of the page kept the sky, the latest first. They stand in until there's
-// one in `saved`, which is apart from them so that a tab with such a version can't strip it.
-live inherited_curtains = storage.slot(
-  "curtains",
-  "",
-  from_text: read_as_is,
-  to_text: write_as_is,
-  area: :unsent,
-  on.outside_change: if @saved.found is none { take_up_saved() },
-)
-
-live inherited_history = storage.slot(
-  "sky",
-  "",
-  from_text: read_as_is,
-  to_text: write_as_is,
-  area: :unsent,
-  on.outside_change: if @saved.found is none { take_up_saved() },
-)
-
-live inherited_drawing = storage.slot(
-  "drawing",
-  DrawingV1 {},
-  on.outside_change: if @saved.found is none { take_up_saved() },
-)
+live saved = local_copy(on.outside_change: take_up_saved())
 
 // This shows the history's drawing, apart from a change to one curtain that's being tried out.
 pub var sky = Sky {}
@@ -85,15 +50,18 @@ pub fn begin(half_width: F64) {
   await backup.wait_for_reading()
   if @is_open { return }
   catch_up()
-  if stored_edition() is some(stored) { return take_up(stored) }
-  take_up(Edition { history: history_from(forms.compose(@form, opening_seed, half_width)) })
+  if @saved.read() is some(stored) { return take_up(stored) }
+  take_up(Edition {
+    history: History { drawing: Drawing(forms.compose(@form, opening_seed, half_width)) },
+  })
+
   welcome_breeze()
 }
 
 // Hears what the backup holds, which is later than `saved` if the browser was killed.
 pub fn recover(backed_up: Edition) {
   catch_up()
-  if backed_up.number <= (@first_changed else @saved.value.number) { return }
+  if backed_up.number <= (@first_changed else @saved.number) { return }
   if @first_changed is none {
     take_up(backed_up)
     return save()
@@ -107,28 +75,8 @@ pub fn recover(backed_up: Edition) {
   show_and_save()
 }
 
-// An old history may run to megabytes, so it's left as text unless it's needed.
-fn read_as_is(text: Str) -> Text? { text }
-
-fn write_as_is(text: Text) -> Text { text }
-
-fn stored_edition() -> Edition? {
-  if @saved.found is some(found) { return found }
-  Edition { history: try inherited() }
-}
-
-fn inherited() -> History? {
-  if history_text.read(@inherited_curtains.value) is some(found) { return found }
-  if old_sky.read_v2(@inherited_history.value) is some(found) { return found }
-  history_from((try @inherited_drawing.found).hems)
-}
-
-fn history_from(hems: [Hem]) -> History {
-  History { drawing: Drawing { designs: Drawing {}.newcomers(hems) } }
-}
-
 fn take_up_saved() {
-  if @is_open { take_up(stored_edition() else Edition {}) }
+  if @is_open { take_up(@saved.read() else Edition {}) }
 }
 
 fn take_up(stored: Edition) {
@@ -142,12 +90,6 @@ fn take_up(stored: Edition) {
 pub fn catch_up() {
   shaping.end_key_press()
   @saved.read_again()
-  if @saved.found is none { read_inherited_again() }
-}
-
-fn read_inherited_again() {
-  @inherited_curtains.read_again()
-  @inherited_history.read_again()
 }
 
 fn show() {
@@ -163,48 +105,11 @@ fn show_and_save() {
   backup.follow(@edition.number)
 }
 
-fn save() {
-  if not put(@edition) { save_what_fits() }
-}
+fn save() { @saved.save(@edition) }
 
-// Saves the sky with as many of its nearest steps as there's room for, which may be none.
-fn save_what_fits() {
-  // The slot keeps a copy here of steps that it couldn't read, and those mustn't crowd out the sky.
-  _ = Storage.set(:local, "{saved_key}.replaced", none)
-  drop_inherited_steps()
+pub fn drop_inherited_steps() { @saved.drop_old_steps() }
 
-  var fitting = 0, too_many = @edition.history.reach() + 1
-  while too_many - fitting > 1 {
-    reach = (fitting + too_many) / 2
-    if put(@edition.within(reach)) { fitting = reach } else { too_many = reach }
-  }
-
-  _ = put(@edition.within(fitting))
-}
-
-// An earlier version's steps were taken over with its sky, so they needn't take up room twice.
-pub fn drop_inherited_steps() {
-  for key in ["curtains", "sky"] { _ = Storage.set(:unsent, "{key}.replaced", none) }
-  read_inherited_again()
-  if without_steps(@inherited_curtains.value) is some(text) { @inherited_curtains.set(text) }
-  if without_steps(@inherited_history.value) is some(text) { @inherited_history.set(text) }
-}
-
-// This is none if the text has no steps.
-fn without_steps(text: Str) -> Text? {
-  (first, steps) = text.cut('\n')
-  steps.map(_ => "{first}")
-}
-
-// The edition's text as it has been saved, which is quicker than writing it again.
-pub fn saved_text() -> Text? {
-  if @is_stored { Storage.get(:local, saved_key) } else { none }
-}
-
-fn put(latest: Edition) -> Bool {
-  @saved.set(latest)
-  not @saved.has_failed
-}
+pub fn saved_text() -> Text? { @saved.text() }
 
 // Makes a change that can be undone.
 fn redraw(designs: [Design]) {

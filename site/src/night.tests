@@ -4,6 +4,7 @@ import ./watcher {
   curtain_count, draw_level, has_hem_at, open_another_tab, open_first_visit, open_night,
   open_on_phone, open_still_night, reload, sky, sky_key, start_sweep, sweep,
 }
+import ./rules/history_text
 
 with test_tabs
 

@@ -4,7 +4,7 @@ import page
 import storage
 import widgets/dialog
 import widgets/toasts
-import ./room
+import ./keeping/room
 import ./rules/camera { Frame, Photo, Span }
 
 const folder = "photo/"
@@ -77,7 +77,8 @@ pub action add(photo: Photo) {
 
   id = new_key(now.ms(), photo.span)
   print = Print { id, taken: now.ms(), span: photo.span, file }
-  if await room.leaving(room.for_sky_and_steps, () => await Storage.set_file(id, file)) {
+  is_kept = await room.leaving(room.for_sky_and_steps, () => await Storage.set_file(id, file))
+  if is_kept else false {
     @kept = without(@kept, print) + [print]
   } else {
     @loose.push(print)

@@ -8,6 +8,7 @@ import widgets/tooltips
 import ./album
 import ./exposure
 import ./guide { Guide }
+import ./keeping/keeper
 import ./keys
 import ./night
 import ./prints { Album, LatestPrint }
@@ -17,7 +18,7 @@ import ./toolbar { Toolbar }
 const config = site.Config { wasm: ["site/src/studio"], base: "./" }
 
 task guard_unstored_work {
-  run while exposure.is_under_way or not album.is_stored or not night.is_stored
+  run while exposure.is_under_way or not album.is_stored or not keeper.is_stored
 
   await router.ask_before_leaving("Leave, and lose what hasn’t been stored?")
 }

@@ -1,35 +1,17 @@
 // The sky that the page shows, and the ways in which it changes.
 import widgets/toasts
-import ./backup
-import ./keeping/local_copy { local_copy }
+import ./keeping/keeper
 import ./rules/design { Design, Id }
 import ./rules/drawing { Drawing }
-import ./rules/edition { Edition }
 import ./rules/forms { Form }
 import ./rules/gust { Flick }
 import ./rules/hem { Hem, Point, Spot }
-import ./rules/history { History }
 import ./rules/sky { Sky, most_curtains }
-import ./shaping
 
 const opening_seed = 9
 
-// A killed browser may lose what's here, and the backup then brings it back. So nothing is saved
-// until the watcher changes the sky.
-live saved = local_copy(on.outside_change: take_up_saved())
-
 // This shows the history's drawing, apart from a change to one curtain that's being tried out.
 pub var sky = Sky {}
-
-// The sky's drawing, with its steps. `saved` has fewer steps if the browser is short of room.
-pub var edition = Edition {}
-live drawing = @edition.history.drawing
-
-// Until the sky is open, there's nothing in it, and nothing can be hung.
-var is_open = false
-
-// The number of the edition that this tab's first change was made to.
-var first_changed: Int? = none
 
 // The form of the last sky that the page drew by itself.
 var form = Form.river
@@ -40,80 +22,19 @@ pub var time = 0
 pub var is_still = Window.matches_media("(prefers-reduced-motion: reduce)")
 
 pub live count = @sky.curtains.size
-pub live is_stored = not @saved.has_failed
-pub live can_undo = @edition.history.can_undo()
-pub live can_redo = @edition.history.can_redo()
 
 // Opens the latest sky, which for a first visit is an aurora that's already up. `half_width` is the
 // view's, in sky units.
 pub fn begin(half_width: F64) {
-  await backup.wait_for_reading()
-  if @is_open { return }
-  catch_up()
-  if @saved.read() is some(stored) { return take_up(stored) }
-  take_up(Edition {
-    history: History { drawing: Drawing(forms.compose(@form, opening_seed, half_width)) },
-  })
-
-  welcome_breeze()
+  is_first_visit = await keeper.open(() => Drawing(forms.compose(@form, opening_seed, half_width)))
+  if is_first_visit { welcome_breeze() }
 }
 
-// Hears what the backup holds, which is later than `saved` if the browser was killed.
-pub fn recover(backed_up: Edition) {
-  catch_up()
-  if backed_up.number <= (@first_changed else @saved.number) { return }
-  if @first_changed is none {
-    take_up(backed_up)
-    return save()
-  }
+pub fn show(drawing: Drawing) { @sky.hang(drawing.designs) }
 
-  // It was too slow to wait for, and an older sky has been changed meanwhile. Redo can have that.
-  meanwhile = @drawing
-  @edition.history = backed_up.history
-  @edition.number = max(@edition.number, backed_up.number)
-  if @edition.history.change(meanwhile) { _ = @edition.history.undo() }
-  show_and_save()
-}
-
-fn take_up_saved() {
-  if @is_open { take_up(@saved.read() else Edition {}) }
-}
-
-fn take_up(stored: Edition) {
-  is_redrawn = stored.history.drawing != @drawing
-  (@edition, @is_open) = (stored, true)
-  if is_redrawn { show() }
-}
-
-// Every change begins with this, since a tab that was frozen may not have heard of another's, and
-// a key that's still down has yet to make its step.
-pub fn catch_up() {
-  shaping.end_key_press()
-  @saved.read_again()
-}
-
-fn show() {
-  @sky.hang(@drawing.designs)
-  shaping.follow_sky()
-}
-
-fn show_and_save() {
-  show()
-  if @first_changed is none { @first_changed = @edition.number }
-  @edition.number = @edition.next_number(Clock.now().ms())
-  save()
-  backup.follow(@edition.number)
-}
-
-fn save() { @saved.save(@edition) }
-
-pub fn drop_inherited_steps() { @saved.drop_old_steps() }
-
-pub fn saved_text() -> Text? { @saved.text() }
-
-// Makes a change that can be undone.
-fn redraw(designs: [Design]) {
-  if @is_open and @edition.history.change(Drawing { designs }) { show_and_save() }
+// Makes a step, unless `designs_after` gives the curtains that there are already.
+fn redraw(designs_after: fn(Drawing) -> List<Design>) -> ignorable Bool {
+  keeper.change(history => history.change(Drawing { designs: designs_after(history.drawing) }))
 }
 
 // Whether there's room for another curtain. If there isn't, this says so.
@@ -124,58 +45,42 @@ pub fn check_for_room() -> Bool {
 }
 
 pub fn hang(hem: Hem) {
-  catch_up()
-  if check_for_room() { redraw(@drawing.designs + @drawing.newcomers([hem])) }
+  redraw(drawing => {
+    if check_for_room() { drawing.designs + drawing.newcomers([hem]) } else { drawing.designs }
+  })
 }
 
-pub fn take_down(near: Spot) {
-  catch_up()
-  if @sky.nearest(near) is some(position) { remove(position) }
-}
+pub fn take_down(near: Spot) { redraw(drawing => without(drawing, @sky.nearest(near))) }
 
-pub fn erase(id: Id) {
-  catch_up()
-  if @sky.position_of(id) is some(position) { remove(position) }
-}
+pub fn erase(id: Id) { redraw(drawing => without(drawing, @sky.position_of(id))) }
 
-fn remove(position: Size) {
-  var designs = copy @drawing.designs
-  _ = designs.remove(position)
-  redraw(designs)
+fn without(drawing: Drawing, position: Size?) -> List<Design> {
+  var designs = copy drawing.designs
+  if position is some(found) { _ = designs.remove(found) }
+  designs
 }
 
 // Shows a curtain in another place or with other settings, without making a step.
 pub fn try_out(design: Design) { @sky.reshape(design) }
 
-pub fn keep_trial() {
-  catch_up()
-  redraw(@sky.designs())
-}
+pub fn keep_trial() { redraw(_ => @sky.designs()) }
 
-pub fn drop_trial() { @sky.hang(@drawing.designs) }
+pub fn drop_trial() { show(keeper.drawing) }
 
-pub fn clear() {
-  catch_up()
-  redraw([])
-}
+pub fn clear() { redraw(_ => []) }
 
 pub fn surprise(half_width: F64) {
-  if not @is_open { return }
-  catch_up()
+  if redraw(drawing => drawing.newcomers(next_surprise(half_width))) { welcome_breeze() }
+}
+
+fn next_surprise(half_width: F64) -> List<Hem> {
   @form = Form.all[(Int(@form) + 1) % Form.all.size]
-  redraw(@drawing.newcomers(forms.compose(@form, Random.below(1_000_000), half_width)))
-  welcome_breeze()
+  forms.compose(@form, Random.below(1_000_000), half_width)
 }
 
-pub fn step_back() {
-  catch_up()
-  if @edition.history.undo() { show_and_save() }
-}
+pub fn step_back() { keeper.change(history => history.undo()) }
 
-pub fn step_forward() {
-  catch_up()
-  if @edition.history.redo() { show_and_save() }
-}
+pub fn step_forward() { keeper.change(history => history.redo()) }
 
 pub fn blow(flick: Flick) {
   claim if not (old @sky.curtains).is_empty() { @sky.is_blown_from(old @sky, flick) }

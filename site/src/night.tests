@@ -1,10 +1,11 @@
 import test_tabs { BrowserTab, TabStorageArea, css, wait }
+import ./rules/history { History }
+import ./rules/history_text
 import ./rules/samples { drawing_of, old_hem, old_history }
 import ./watcher {
   curtain_count, draw_level, has_hem_at, open_another_tab, open_first_visit, open_night,
   open_on_phone, open_still_night, reload, sky, sky_key, start_sweep, sweep,
 }
-import ./rules/history_text
 
 with test_tabs
 

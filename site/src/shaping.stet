@@ -1,6 +1,7 @@
 // The curtain that this tab has chosen, and any change to it that's under way.
 //
 // Such a change shows in the sky at once, but it's stored as a step only when it's let go of.
+import ./keeping/keeper
 import ./night
 import ./rules/design { Design, Id }
 import ./rules/hem { Spot, farthest_sideways, spacing }
@@ -26,12 +27,12 @@ pub live handle: Handle? = @hold?.handle
 fn design_of(id: Id?) -> Design? { night.sky.curtains[try night.sky.position_of(try id)].design }
 
 pub fn choose_nearest(to: Spot) {
-  night.catch_up()
+  keeper.catch_up()
   choose(night.sky.nearest(to).map(position => night.sky.curtains[position].design.id))
 }
 
 pub fn choose_neighbor(way: Way) {
-  night.catch_up()
+  keeper.catch_up()
   choose(night.sky.neighbor(@chosen_id, way))
 }
 
@@ -45,7 +46,7 @@ fn choose(id: Id?) {
 
 // Begins a change to the chosen curtain, and drops any other drag.
 pub fn take_hold(handle: Handle) {
-  night.catch_up()
+  keeper.catch_up()
   if @chosen is none { return }
   if @handle is some(other) { drop(other) }
   @hold = @chosen.map(original => Hold { handle, original })

@@ -2,6 +2,7 @@
 import icons { Icon }
 import ./exposure
 import ./hand { Tool }
+import ./keeping/keeper
 import ./night
 import ./panel { Panel }
 import ./rules/shutter { Grip }
@@ -26,11 +27,11 @@ pub view Toolbar() {
       </div>
       <ShutterButton/>
       <div class="cluster">
-        <button class="plain tool" disabled={not night.can_undo} on.click={night.step_back()}>
+        <button class="plain tool" disabled={not keeper.can_undo} on.click={night.step_back()}>
           <Icon name={icons.undo_2}/>
           "Undo"
         </button>
-        <button class="plain tool" disabled={not night.can_redo} on.click={night.step_forward()}>
+        <button class="plain tool" disabled={not keeper.can_redo} on.click={night.step_forward()}>
           <Icon name={icons.redo_2}/>
           "Redo"
         </button>

@@ -1,5 +1,5 @@
 import test_tabs { BrowserTab, wait }
-import ./watcher {
+import ../watcher {
   curtain_count, draw_level, open_another_tab, open_still_night, reload, store_sky, stored_sky,
 }
 

@@ -1,11 +1,13 @@
 // What the watcher's pointer is doing in the sky.
 import widgets/toasts
+import ./edits
 import ./night
 import ./rules/gust { Flick }
 import ./rules/hem { Hem, Spot, Stroke }
 import ./rules/shift { Shift }
 import ./rules/sky { Way }
 import ./shaping
+import ./wind
 
 pub table Tool | label: Str | hint: Str {
   draw         | "Draw"     | "Sweep a line across the sky. Double back to make a fold."
@@ -60,7 +62,7 @@ pub fn pick(tool: Tool) {
 pub fn press(event: PointerEvent, at: Spot) {
   if event.button != 0 or is_another_pointer(event) { return }
   if shaping.handle is some(:slider(_)) { return }
-  if @tool == :draw and not night.check_for_room() { return }
+  if @tool == :draw and not edits.check_for_room() { return }
   if @tool == :shape and not take_nearest(at) { return }
   motion: Motion = match @tool {
     :draw => :drawing(Stroke(at.in_sky()))
@@ -116,11 +118,11 @@ pub fn lift(event: PointerEvent, at: Spot) {
     :drawing(stroke) => finish_drawing(stroke)
     :flicking(from, since) => {
       if night.count > 0 { @used.add(:wind) }
-      night.blow(Flick.between(from, at, event.time_stamp - since))
+      wind.blow(Flick.between(from, at, event.time_stamp - since))
     }
     :erasing => {
       if night.count > 0 { @used.add(:erase) }
-      night.take_down(at)
+      edits.take_down(at)
     }
     :moving(_) => shaping.let_go(:line)
   }
@@ -131,7 +133,7 @@ fn finish_drawing(stroke: Stroke) {
   match stroke.hem() {
     some(hem) => {
       @used.add(:draw)
-      night.hang(hem)
+      edits.hang(hem)
     }
     none => toasts.show("Sweep a longer line to hang a curtain.")
   }

@@ -2,6 +2,7 @@
 import browser
 import widgets/shortcuts { Command }
 import ./album
+import ./edits
 import ./exposure
 import ./guide
 import ./hand { Tool }
@@ -11,6 +12,7 @@ import ./rules/shift { Shift }
 import ./rules/sky { Way }
 import ./stage
 import ./shaping
+import ./wind
 
 pub type Action =
   | pick(Tool)
@@ -98,16 +100,16 @@ fn run(command: Action, event: KeyEvent) {
     :pick(tool) => hand.pick(tool)
     :choose(way) => hand.choose_neighbor(way)
     :nudge(rightward, upward) => shaping.nudge(event, Shift { rightward, upward })
-    :erase_chosen => if shaping.chosen is some(design) { night.erase(design.id) }
+    :erase_chosen => if shaping.chosen is some(design) { edits.erase(design.id) }
     :gust => if shaping.chosen is some(design) {
-      night.blow_along(design)
+      wind.blow_along(design)
     } else {
-      night.blow_somewhere()
+      wind.blow_somewhere()
     }
-    :surprise => night.surprise(stage.lens.half_width())
-    :undo => night.step_back()
-    :redo => night.step_forward()
-    :clear => night.clear()
+    :surprise => edits.surprise(stage.lens.half_width())
+    :undo => edits.step_back()
+    :redo => edits.step_forward()
+    :clear => edits.clear()
     :still => night.toggle_stillness()
     :album => album.open()
     :guide => guide.open()

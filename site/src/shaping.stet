@@ -1,6 +1,7 @@
 // The curtain that this tab has chosen, and any change to it that's under way.
 //
 // Such a change shows in the sky at once, but it's stored as a step only when it's let go of.
+import ./edits
 import ./keeping/keeper
 import ./night
 import ./rules/design { Design, Id }
@@ -84,13 +85,13 @@ pub fn adjust_at_once(setting: Setting) {
 pub fn let_go(handle: Handle) {
   if @handle != handle { return }
   @hold = none
-  night.keep_trial()
+  edits.keep_trial()
 }
 
 pub fn drop(handle: Handle) {
   if @handle != handle { return }
   @hold = none
-  night.drop_trial()
+  edits.drop_trial()
 }
 
 pub fn end_key_press() {

@@ -1,6 +1,7 @@
 // The canvas, and the loop that paints it.
 import browser
 import ./album
+import ./edits
 import ./exposure
 import ./hand
 import ./night
@@ -24,7 +25,7 @@ live needs_frames =
 
 fn start(canvas: HTMLCanvasElement) {
   @lens = lens_for(canvas, Sharpness())
-  await night.begin(@lens.half_width())
+  await edits.begin(@lens.half_width())
   await animate(canvas)
 }
 

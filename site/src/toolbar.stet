@@ -1,5 +1,6 @@
 // The controls along the bottom of the window.
 import icons { Icon }
+import ./edits
 import ./exposure
 import ./hand { Tool }
 import ./keeping/keeper
@@ -27,19 +28,19 @@ pub view Toolbar() {
       </div>
       <ShutterButton/>
       <div class="cluster">
-        <button class="plain tool" disabled={not keeper.can_undo} on.click={night.step_back()}>
+        <button class="plain tool" disabled={not keeper.can_undo} on.click={edits.step_back()}>
           <Icon name={icons.undo_2}/>
           "Undo"
         </button>
-        <button class="plain tool" disabled={not keeper.can_redo} on.click={night.step_forward()}>
+        <button class="plain tool" disabled={not keeper.can_redo} on.click={edits.step_forward()}>
           <Icon name={icons.redo_2}/>
           "Redo"
         </button>
-        <button class="plain tool" disabled={night.count == 0} on.click={night.clear()}>
+        <button class="plain tool" disabled={night.count == 0} on.click={edits.clear()}>
           <Icon name={icons.moon}/>
           "Clear"
         </button>
-        <button class="plain tool" on.click={night.surprise(stage.lens.half_width())}>
+        <button class="plain tool" on.click={edits.surprise(stage.lens.half_width())}>
           <Icon name={icons.sparkles}/>
           "Surprise"
         </button>

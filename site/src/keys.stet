@@ -2,6 +2,7 @@
 import browser
 import widgets/shortcuts { Command }
 import ./album
+import ./animation
 import ./edits
 import ./exposure
 import ./guide
@@ -10,7 +11,6 @@ import ./night
 import ./rules/hem { sky_height }
 import ./rules/shift { Shift }
 import ./rules/sky { Way }
-import ./stage
 import ./shaping
 import ./wind
 
@@ -106,7 +106,7 @@ fn run(command: Action, event: KeyEvent) {
     } else {
       wind.blow_somewhere()
     }
-    :surprise => edits.surprise(stage.lens.half_width())
+    :surprise => edits.surprise(animation.lens.half_width())
     :undo => edits.step_back()
     :redo => edits.step_forward()
     :clear => edits.clear()

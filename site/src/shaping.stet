@@ -1,6 +1,7 @@
 // The curtain that this tab has chosen, and any change to it that's under way.
 //
 // Such a change shows in the sky at once, but it's stored as a step only when it's let go of.
+import ./animation
 import ./edits
 import ./keeping/keeper
 import ./night
@@ -9,7 +10,6 @@ import ./rules/hem { Spot, farthest_sideways, spacing }
 import ./rules/look { Setting }
 import ./rules/shift { Shift }
 import ./rules/sky { Way }
-import ./stage
 
 // What a change is being made with: a pointer that's dragging the line or a slider, a key that's
 // down, or a click, which is over at once.
@@ -58,7 +58,7 @@ pub fn move(handle: Handle, shift: Shift) {
   original = held_by(handle) else return
 
   // This is just inside the window, so that a little of the line always shows.
-  edge = (stage.lens.half_width() - F64(spacing)).to_int_clamped(0, farthest_sideways)
+  edge = (animation.lens.half_width() - F64(spacing)).to_int_clamped(0, farthest_sideways)
   night.try_out(original.moved(shift, edge))
 }
 

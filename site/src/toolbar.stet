@@ -1,5 +1,6 @@
 // The controls along the bottom of the window.
 import icons { Icon }
+import ./animation
 import ./edits
 import ./exposure
 import ./hand { Tool }
@@ -7,7 +8,6 @@ import ./keeping/keeper
 import ./night
 import ./panel { Panel }
 import ./rules/shutter { Grip }
-import ./stage
 
 pub view Toolbar() {
   <footer class="dock">
@@ -40,7 +40,7 @@ pub view Toolbar() {
           <Icon name={icons.moon}/>
           "Clear"
         </button>
-        <button class="plain tool" on.click={edits.surprise(stage.lens.half_width())}>
+        <button class="plain tool" on.click={edits.surprise(animation.lens.half_width())}>
           <Icon name={icons.sparkles}/>
           "Surprise"
         </button>

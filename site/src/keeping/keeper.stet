@@ -6,7 +6,8 @@
 //    killed browser may lose it.
 // 2. `keep_backing_up` writes it, or a later one, to the backup. It's safe once `backup.number` has
 //    reached its own number.
-// 3. If that's refused or takes too long, it's overdue, and `warn` says so until it's safe.
+// 3. It falls due once that's refused or `time_to_warn` is up. `warn` speaks up while an edition is
+//    due and isn't safe.
 // 4. When the page next opens, `recover` takes the backup's edition if it's the later of the two.
 import widgets/toasts
 import ./backup
@@ -32,14 +33,14 @@ live local = local_copy(on.outside_change: follow_local_copy())
 // The latest edition, with all of its steps. The stored ones have fewer if room is short.
 var edition = Edition {}
 
-// This tab's latest edition, which it backs up without waiting for another tab to.
+// The number of this tab's latest edition, which it backs up without waiting for another tab to.
 var own_number = 0
 
-// The latest edition that should be safe by now.
+// The number of the latest edition that has fallen due.
 var due_number = 0
 
-// The edition that this tab's first change was made to. Its own are numbered by the clock, so only
-// this can tell whether a backup that's read late has a later sky than the one that it opened on.
+// The number of the edition that this tab's first change was made to. Its own go by the clock, so
+// only this can tell whether a backup that's read late is newer than the sky that it opened on.
 var starting_number: Int? = none
 
 // Whether the first try at reading the backup is over.

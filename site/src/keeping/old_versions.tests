@@ -1,6 +1,6 @@
 import test_tabs { wait }
 import ../rules/samples { drawing_of, old_hem, old_history }
-import ../watcher { curtain_count, has_hem_at, open_night, open_still_night, reload }
+import ../watcher { curtain_count, draw_level, has_hem_at, open_night, open_still_night, reload }
 
 with test_tabs
 
@@ -68,4 +68,16 @@ test "of the skies that earlier versions stored, the latest that can be read ope
     reload(tab)
     expect curtain_count(tab) == count
   }
+}
+
+test "a first change carries on from an earlier version's sky, though the tab didn't hear of it" {
+  tab = open_still_night()
+  (key, text) = each(
+    ("sky", old_sky()),
+    ("curtains", history_text.write(History { drawing: drawing_of([3137, 7059]) })),
+  )
+  tab.store(:unsent, key, text, is_heard: false)
+  expect curtain_count(tab) == 0
+  draw_level(tab, 200.0)
+  expect curtain_count(tab) == 3
 }
